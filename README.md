@@ -1,0 +1,3 @@
+# diffcloud
+
+Draws a word cloud of what two groups of readers said about a book. See SPEC.md.

@@ -1,0 +1,48 @@
+// These tests run the real main on a simulated machine.
+import server/scenarios { CommandResult, run_command }
+
+const few_reviews = """
+  group,review
+  admirers,"A warm story, warm and funny."
+  admirers,Warm. The plot is funny.
+  admirers,The story is warm.
+  doubters,A dull plot.
+  doubters,Dull dull dull. The story and the plot.
+  """
+
+fn with_tool(scene: fn()) {
+  scenarios.run(main, autostart: false, files: [("in.csv", few_reviews)], scene)
+}
+
+fn refusal(exit_code: u8, message: Str) -> CommandResult {
+  CommandResult { exit_code, stderr: "diffcloud: {message}\n" }
+}
+
+test "reviews come from a file or from standard input" with scenarios {
+  with_tool(() => {
+    expect run_command("in.csv") == CommandResult { stdout: "admirers: 3\ndoubters: 2\n" }
+    expect run_command("", input: few_reviews) == run_command("in.csv")
+  })
+}
+
+test "skipped rows are reported" with scenarios {
+  with_tool(() => {
+    options = "--group-column stars --review-column text --left 1 --right 5"
+    result = run_command(options, input: "stars,text\n1,Dull\n3,Fine\n5,Warm\n")
+    expect result.stderr.starts_with("Skipped 1 row: blank, or in neither group.\n")
+  })
+}
+
+test "bad input is refused with a reason" with scenarios {
+  with_tool(() => {
+    expect run_command("x") == refusal(2, "\"x\": no such file or folder")
+    expect run_command("", input: [0xff]) == refusal(1, "the reviews aren't UTF-8 text")
+    expect run_command("", input: "") == refusal(1, "the first row has no column named \"group\"")
+    expect run_command("", input: "group,review\na,b\nb,slow, dull\n")
+      == refusal(1, "a row has a different number of cells than the header, on line 3")
+    expect run_command("", input: "{few_reviews}\nunsure,Hmm") == refusal(
+      1,
+      "choose two of these groups with --left and --right: admirers, doubters, unsure",
+    )
+  })
+}
