@@ -3,7 +3,11 @@ import cli
 import csv
 import io
 import system
+import ./report
 import ./reviews
+import ./terms
+
+type Positive = Int where it >= 1, "has to be at least 1"
 
 // Draws a word cloud of what two groups of readers said, from a CSV file of their reviews.
 data Options {
@@ -12,6 +16,7 @@ data Options {
   right: Text?,                    // the group to put on the right
   group_column: Text = "group",    // the column that has each review's group
   review_column: Text = "review",  // the column that has each review's text
+  min_reviews: Positive = 2,       // leave out terms that fewer reviews use
 }
 
 Options is cli.Cli {
@@ -48,7 +53,9 @@ fn read_groups(options: Options) -> reviews.Groups {
 
 fn run(options: Options) {
   groups = read_groups(options)
-  output = [groups.left, groups.right].map(group => "{group.name}: {group.reviews.size}\n").join("")
+  used = terms.count(groups.left.reviews, groups.right.reviews)
+    .filter(term => term.reviews() >= options.min_reviews)
+  output = report.term_table(groups, used)
   io.with_stdout(add => add(output)) catch e { fail Failure.write_failed("{e}") }
   if groups.skipped > 0 {
     io.print_error("Skipped {groups.skipped.with_noun("row", "rows")}: blank, or in neither group.")

@@ -10,6 +10,16 @@ const few_reviews = """
   doubters,Dull dull dull. The story and the plot.
   """
 
+const few_reviews_table = """
+  term   reviews  admirers  doubters
+  plot         3         1         2
+  story        3         2         1
+  warm         3         3         0
+  dull         2         0         2
+  funny        2         2         0
+
+  """
+
 fn with_tool(scene: fn()) {
   scenarios.run(main, autostart: false, files: [("in.csv", few_reviews)], scene)
 }
@@ -20,8 +30,15 @@ fn refusal(exit_code: u8, message: Str) -> CommandResult {
 
 test "reviews come from a file or from standard input" with scenarios {
   with_tool(() => {
-    expect run_command("in.csv") == CommandResult { stdout: "admirers: 3\ndoubters: 2\n" }
+    expect run_command("in.csv") == CommandResult { stdout: few_reviews_table }
     expect run_command("", input: few_reviews) == run_command("in.csv")
+  })
+}
+
+test "terms that too few reviews use are left out" with scenarios {
+  with_tool(() => {
+    expect run_command("in.csv --min-reviews 3").stdout.lines() == few_reviews_table.lines()[..4]
+    expect run_command("in.csv --min-reviews 0").exit_code == 2
   })
 }
 

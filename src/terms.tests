@@ -1,0 +1,13 @@
+// Returns each term with its left and right counts.
+fn counted(left: [Text], right: [Text]) -> Text {
+  count(left, right).map(term => "{term.label} {term.left}:{term.right}").join(", ")
+}
+
+test "a review counts once per term" {
+  expect counted(["Dull, dull, DULL.", "The plot is dull"], ["What a plot!"])
+    == "dull 2:0, plot 1:1"
+}
+
+test "reviews that are all filler have no terms" {
+  expect counted(["It was."], ["So is this, 100%"]) == ""
+}

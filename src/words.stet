@@ -1,0 +1,67 @@
+// Splits a review into words.
+import unicode
+import ./english { Role }
+
+pub data Word {
+  spelling: Text,  // In lower case, as it would be shown.
+  role: Role,
+}
+
+// Words with no punctuation between them.
+pub type Clause = List<Word>
+
+pub fn clauses(review: Str) -> List<Clause> {
+  chars = normalize(review)
+  var found = List<Clause>(), clause = List<Word>(), at = 0
+  while at < chars.size {
+    end = word_end(chars, at)
+    if end > at {
+      clause.push(word_of(chars[at..end]))
+      at = end
+    } else {
+      if ends_clause(chars[at]) and not clause.is_empty() { found.push(replace(edit clause, [])) }
+      at += 1
+    }
+  }
+
+  if not clause.is_empty() { found.push(clause) }
+  found
+}
+
+// Removes the differences that depend on how a review was typed.
+fn normalize(review: Str) -> List<Char> {
+  unicode.lower(unicode.nfkc(review)).char_list().filter_map(c => match c {
+    '’' | '‘' | 'ʼ' => some('\'')
+    '‐' => some('-')
+    else => if unicode.is_default_ignorable(c) { none } else { some(c) }
+  })
+}
+
+// Returns `start` if no word starts there.
+fn word_end(chars: [Char], start: Int) -> Int {
+  if not is_letter_or_digit(chars[start]) { return start }
+  var end = start + 1
+  while end < chars.size and continues_word(chars, end) { end += 1 }
+  end
+}
+
+// An apostrophe or a hyphen is part of a word only if more of the word follows it.
+fn continues_word(chars: [Char], at: Int) -> Bool {
+  if chars[at] is '\'' | '-' {
+    return chars.get(at + 1) is some(next) and is_letter_or_digit(next)
+  }
+
+  is_letter_or_digit(chars[at]) or unicode.category(chars[at]) is :nonspacing_mark | :spacing_mark
+}
+
+fn is_letter_or_digit(c: Char) -> Bool { unicode.is_letter(c) or unicode.is_digit(c) }
+
+// A line break counts, since it often stands in for a full stop in a short review.
+fn ends_clause(c: Char) -> Bool { c == '\n' or not c.is_space() }
+
+fn word_of(chars: [Char]) -> Word {
+  var spelling = ""
+  for c in chars { spelling.push_char(c) }
+  role = if chars.any(c => unicode.is_letter(c)) { english.role(spelling) } else { Role.filler }
+  Word { spelling, role }
+}

@@ -1,0 +1,23 @@
+// Returns the words, with a bar between clauses.
+fn split(review: Str) -> Text {
+  clauses(review).map(clause => clause.map(word => word.spelling).join(" ")).join(" | ")
+}
+
+expect split("") == ""
+expect split("?! … 🙂") == ""
+expect split("WARM,  funny\tand wise.\nRead it\nnow") == "warm | funny and wise | read it | now"
+expect split("A page-turner--I couldn’t stop - ever") == "a page-turner | i couldn't stop | ever"
+expect split("'The sisters' house'") == "the sisters | house"
+expect split("Cliche\u{301} ﬁnale, beau\u{ad}tiful") == "cliché finale | beautiful"
+expect split("Отличная книга! अच्छी किताब") == "отличная книга | अच्छी किताब"
+
+test "a number isn't a term by itself" {
+  expect clauses("300 pages")[0].map(word => word.role) == [Role.filler, Role.content]
+}
+
+test "no word is empty or holds a space" (review: Text) {
+  for clause in clauses(review) {
+    expect not clause.is_empty()
+    expect clause.all(word => not word.spelling.is_empty() and not word.spelling.has(' '))
+  }
+}
