@@ -11,3 +11,8 @@ test "a review counts once per term" {
 test "reviews that are all filler have no terms" {
   expect counted(["It was."], ["So is this, 100%"]) == ""
 }
+
+test "variants are one term, under the spelling that the most reviews use" {
+  expect counted(["Bored, bored, bored.", "Boring!"], ["Boring. It bores me"]) == "boring 2:1"
+  expect counted(["The stories"], ["The story"]) == "story 1:1"
+}

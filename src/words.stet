@@ -1,9 +1,11 @@
 // Splits a review into words.
 import unicode
 import ./english { Role }
+import ./variants
 
 pub data Word {
   spelling: Text,  // In lower case, as it would be shown.
+  key: Text,       // The same for all of its variants.
   role: Role,
 }
 
@@ -63,5 +65,5 @@ fn word_of(chars: [Char]) -> Word {
   var spelling = ""
   for c in chars { spelling.push_char(c) }
   role = if chars.any(c => unicode.is_letter(c)) { english.role(spelling) } else { Role.filler }
-  Word { spelling, role }
+  Word { spelling, key: variants.key(spelling), role }
 }

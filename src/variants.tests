@@ -1,0 +1,66 @@
+// The words on a line are variants of each other, and of no word on another line.
+const families = """
+  character characters character's
+  story stories
+  movie movies
+  box boxes
+  class classes
+  hero heroes
+  heroine heroines
+  heroin
+  focus focuses focused
+  bias biased
+  bore bores bored boring
+  drag drags dragged dragging
+  hope hopes hoped hoping
+  hop hopped hopping
+  care cared caring
+  car cars
+  cry cries cried crying
+  die dies died dying
+  enjoy enjoys enjoyed enjoying
+  agree agreed agreeing
+  need needs needed
+  add added adding
+  use uses used using
+  travel travelled traveled
+  thrill thrills thrilling
+  end ends ended ending endings
+  write writes writing
+  cliché cliche clichés clichéd
+  page-turner page-turners
+  child children children's
+  plan planned
+  plane planes
+  new
+  news
+  final
+  finale finales
+  even
+  evening evenings
+  hard
+  hardly
+  love loved loving
+  lovely
+  sing singing
+  sin sins
+  мой
+  мои
+  """
+
+test "two words share a key only if they're variants" {
+  var line_of_key = Map<Text, Text>()
+  for line in families.lines() {
+    keys = Set.of(line.words().map(word => key(word))).keys()
+    expect (line, keys.size) == (line, 1)
+    expect line_of_key.put(keys[0], line) == none
+  }
+}
+
+test "a word that's mostly endings keeps a key" {
+  start = each("", "a", "b", "y", "ab", "ba", "é")
+  ending = each("s", "e", "y", "ed", "eed", "ing", "ies", "ied", "ying", "ll", "ings")
+  expect not key("{start}{ending}").is_empty()
+}
+
+test "any text has a key" (word: Text) { _ = key(word) }
