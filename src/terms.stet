@@ -1,6 +1,7 @@
 // Finds the terms in two groups' reviews, and counts the reviews that use each.
+import ./phrases { Usage }
 import ./tally { Tally }
-import ./words
+import ./words { Clause }
 
 pub data Term {
   key: Text,    // What all of its variants share.
@@ -16,21 +17,30 @@ data Mention { key: Text, spelling: Text }
 
 // Returns every term, with the most used first.
 pub fn count(left_reviews: [Text], right_reviews: [Text]) -> List<Term> {
-  left_mentions = left_reviews.map(review => mentions(review))
-  right_mentions = right_reviews.map(review => mentions(review))
-  left = tally_keys(left_mentions)
-  right = tally_keys(right_mentions)
-  terms = labels(left_mentions + right_mentions).map((key, label) => {
+  reviews = (left_reviews + right_reviews).map(review => words.clauses(review))
+  usage = Usage.of(reviews)
+  mentioned = reviews.map(review => mentions(review, usage))
+  left = tally_keys(mentioned[..left_reviews.size])
+  right = tally_keys(mentioned[left_reviews.size..])
+  terms = labels(mentioned).map((key, label) => {
     Term { key, label, left: left.count(key), right: right.count(key) }
   })
 
   terms.sorted_by(term => (-term.reviews(), term.label[..]))
 }
 
-fn mentions(review: Str) -> List<Mention> {
-  words.clauses(review)
-    .flat_map(clause => clause.filter(word => word.role == :content))
-    .map(word => Mention { key: word.key, spelling: word.spelling })
+fn mentions(review: [Clause], usage: Usage) -> List<Mention> {
+  var found = List<Mention>()
+  for clause in review {
+    for span in usage.cut(clause) {
+      piece = clause[span.start..span.end]
+      if not phrases.has_content(piece) { continue }
+      spelling = piece.map(word => word.spelling).join(" ")
+      found.push(Mention { key: phrases.key_of(piece), spelling })
+    }
+  }
+
+  found
 }
 
 fn tally_keys(reviews: [List<Mention>]) -> Tally {

@@ -16,3 +16,79 @@ test "variants are one term, under the spelling that the most reviews use" {
   expect counted(["Bored, bored, bored.", "Boring!"], ["Boring. It bores me"]) == "boring 2:1"
   expect counted(["The stories"], ["The story"]) == "story 1:1"
 }
+
+test "a phrase absorbs its words, but only where it occurs" {
+  expect counted(["A slow burn.", "Slow burn, slow burn!"], ["The slow burn is slow."])
+    == "slow burn 2:1, slow 0:1"
+}
+
+test "one review can't make a phrase" {
+  expect counted(["Red barn. Red barn. Red barn."], []) == "barn 1:0, red 1:0"
+}
+
+test "words that are usually apart aren't a phrase" {
+  expect counted(["Great book", "Great book"], ["A book", "A book", "Great", "Great"])
+    == "book 2:2, great 2:2"
+}
+
+test "a phrase doesn't cross punctuation or a filler word" {
+  review = each("Warm, funny", "Warm but funny", "Warm\nfunny")
+  expect counted([review, review], [review]) == "funny 2:1, warm 2:1"
+}
+
+test "small words can be part of a phrase" {
+  expect counted(["It's a waste of time.", "Too long, I gave up"], ["What a waste of time"])
+    == "waste of time 1:1, gave 1:0, long 1:0"
+  expect counted(["Too long, I gave up"], ["Far, far too long; gave up."])
+    == "gave up 1:1, too long 1:1, far 0:1"
+}
+
+test "a phrase's variants are folded, with or without a hyphen" {
+  expect counted(["Plot twists", "The plot twist"], ["Plot twists"]) == "plot twists 2:1"
+  expect counted(["Well-written", "Well written"], ["It's well written"]) == "well written 2:1"
+}
+
+test "of two phrases that overlap, the longer wins, and then the more used" {
+  expect counted(["Small town life"], ["Small town life"]) == "small town life 1:1"
+  expect counted(["Dark plot-twist", "Dark-plot", "Plot twist"], ["Dark plot twist"])
+    == "dark plot twist 1:1, dark-plot 1:0, plot twist 1:0"
+  expect counted(["Plot-twist", "Dark-plot", "Plot twist"], ["Dark plot twist"])
+    == "plot twist 2:1, dark 0:1, dark-plot 1:0"
+}
+
+// There are only a few, so that they repeat and form phrases.
+table Token | text: Str {
+  slow      | " slow"
+  burn      | " burn"
+  plot      | " plot"
+  of        | " of"
+  too       | " too"
+  up        | " up"
+  was       | " was"
+  stop      | "."
+}
+
+fn review_of(tokens: [Token]) -> Text { tokens.map(token => token.text).join("") }
+
+test "repeating what a review says changes nothing" (left: [List<Token>], right: [List<Token>]) {
+  once = left.map(tokens => review_of(tokens))
+  others = right.map(tokens => review_of(tokens))
+  expect count(once.map(review => "{review}. {review}"), others) == count(once, others)
+}
+
+test "the order of the reviews changes nothing" (left: [List<Token>], right: [List<Token>]) {
+  first = left.map(tokens => review_of(tokens))
+  second = right.map(tokens => review_of(tokens))
+  expect count(first.reversed(), second.reversed()) == count(first, second)
+}
+
+test "each occurrence of a word is in exactly one term" (drafts: [List<Token>]) {
+  reviews = drafts.map(tokens => words.clauses(review_of(tokens)))
+  usage = Usage.of(reviews)
+  for at, review in reviews {
+    spelled = mentions(review, usage).map(mention => mention.spelling).join(" ")
+    for token in [Token.slow, Token.burn, Token.plot] {
+      expect spelled.count(token.name) == drafts[at].count(other => other == token)
+    }
+  }
+}

@@ -1,0 +1,103 @@
+// Detects the words that belong together, and cuts a clause into phrases and single words.
+import ./tally { Tally }
+import ./words { Clause, Word }
+
+const max_phrase_words = 4
+
+// How all the reviews use words and runs of words, by their keys.
+pub type Usage { tally: Tally, hyphenated: Set<Text> }
+
+pub fn Usage.of(reviews: [List<Clause>]) -> Usage {
+  var tally = Tally(), hyphenated = Set<Text>()
+  for review in reviews {
+    var used = List<Text>()
+    for clause in review {
+      for word in clause {
+        if word.role == :content { used.push(word.key) }
+        if word.spelling.has('-') { hyphenated.add(word.key) }
+      }
+
+      for span in runs(clause) {
+        run = clause[span.start..span.end]
+        if has_phrase_shape(run) { used.push(key_of(run)) }
+      }
+    }
+
+    tally.add_review(used)
+  }
+
+  Usage { tally, hyphenated }
+}
+
+// The words of a clause from `start`, up to but not including `end`.
+pub data Span { start: Int, end: Int } where start < end
+
+pub fn key_of(run: [Word]) -> Text { run.map(word => word.key).join(" ") }
+
+pub fn has_content(run: [Word]) -> Bool { run.any(word => word.role == :content) }
+
+// Returns every run of words that's the right length for a phrase.
+fn runs(clause: [Word]) -> List<Span> {
+  var spans = List<Span>()
+  for start in 0..clause.size {
+    for end in start + 2..=min(start + max_phrase_words, clause.size) {
+      if has_content(clause[start..end]) { spans.push(Span { start, end }) }
+    }
+  }
+
+  spans
+}
+
+fn has_phrase_shape(run: [Word]) -> Bool {
+  run[0].role is :content | :opener
+    and run[run.size - 1].role is :content | :closer
+    and run[1..run.size - 1].all(word => word.role is :content | :link)
+}
+
+// A run is a phrase if somebody hyphenated it, or if it accounts for a third of the reviews that
+// use its words, on average. Its first review is left out, since any run has that one.
+fn Usage.is_phrase(self, run: [Word]) -> Bool {
+  key = key_of(run)
+  if @hyphenated.has(key) { return true }
+  if not has_phrase_shape(run) { return false }
+  word_counts = run.filter(word => word.role == :content).map(word => @tally.count(word.key))
+  3 * (@tally.count(key) - 1) * word_counts.size >= word_counts.sum()
+}
+
+// Returns the clause's phrases and leftover words, in order.
+pub fn Usage.cut(self, clause: [Word]) -> List<Span> {
+  // Each word is in exactly one piece, so one that's in a phrase is in nothing else.
+  claim every at in 0..clause.size { result.count(span => span.start <= at < span.end) == 1 }
+
+  ends = @phrase_ends(clause)
+  var spans = List<Span>(), start = 0
+  while start < clause.size {
+    invariant every at in 0..clause.size {
+      spans.count(span => span.start <= at < span.end) == if at < start { 1 } else { 0 }
+    }
+
+    span = Span { start, end: ends[start] }
+    spans.push(span)
+    start = span.end
+  }
+
+  spans
+}
+
+// Returns where the piece that starts at each word ends. Of two phrases that overlap, the longer
+// wins, then the more used, and then the earlier.
+fn Usage.phrase_ends(self, clause: [Word]) -> List<Int> {
+  found = runs(clause)
+    .filter(span => @is_phrase(clause[span.start..span.end]))
+    .sorted_by(span => (span.start - span.end, -@tally.count(key_of(clause[span.start..span.end]))))
+
+  var ends = List.filled_by(clause.size, at => at + 1)
+  var is_absorbed = List.filled(clause.size, false)
+  for span in found {
+    if is_absorbed[span.start..span.end].has(true) { continue }
+    for at in span.start..span.end { is_absorbed[at] = true }
+    ends[span.start] = span.end
+  }
+
+  ends
+}
