@@ -1,32 +1,35 @@
 // Which English words say something by themselves, and where the others may stand in a phrase.
 
 pub type Role =
-  | content  // It can be a term by itself, or any part of a phrase.
-  | opener   // It can start a phrase, as in "too long".
-  | link     // It can be inside a phrase, as in "waste of time".
-  | closer   // It can end a phrase, as in "gave up".
-  | filler   // It's too common to say anything about a book.
+  | content   // It can be a term by itself, or any part of a phrase.
+  | opener    // It can start a phrase, as in "too long".
+  | link      // It can be inside a phrase, as in "waste of time".
+  | closer    // It can end a phrase, as in "gave up".
+  | negation  // It joins the term that follows it, as in "not funny".
+  | filler    // It's too common to say anything about a book.
 
 const openers = word_set("too well")
 const links = word_set("a an and at by for in it me my of on the to")
+const negations = word_set("cannot never no not")
 const closers = word_set("away down off out over up")
 
 const fillers = word_set("""
   about above across actually after again against all almost along already also although always am
   among another any anyone anything are around as back be became because become becomes been before
-  behind being below between bit both but came can cannot come comes could did do does doing done
-  during each either else enough especially even ever every everyone everything feel feels felt few
-  find finds found from further get gets getting go goes going gone got had has have having he her
-  here hers herself him himself his how however i if indeed instead into is its itself just least
-  less let lot lots made make makes making many may maybe might mine more most much must myself
-  neither never no nobody none nor not nothing now often once one only onto or other others our ours
-  own particularly perhaps quite rather really said same say says seem seemed seems shall she should
-  simply since so some someone something sometimes still such than that their theirs them themselves
-  then there these they thing things this those though through throughout till toward towards two
-  under until upon us very was way we went were what when where whether which while who whom whose
-  why will with within without would yet you your yours yourself
+  behind being below between bit both but came can come comes could did do does doing done during
+  each either else enough especially even ever every everyone everything feel feels felt few find
+  finds found from further get gets getting go goes going gone got had has have having he her here
+  hers herself him himself his how however i if indeed instead into is its itself just least less
+  let lot lots made make makes making many may maybe might mine more most much must myself neither
+  nobody none nor nothing now often once one only onto or other others our ours own particularly
+  perhaps quite rather really said same say says seem seemed seems shall she should simply since so
+  some someone something sometimes still such than that their theirs them themselves then there
+  these they thing things this those though through throughout till toward towards two under until
+  upon us very was way we went were what when where whether which while who whom whose why will with
+  within without would yet you your yours yourself
   """)
 
+const softeners = word_set("a all an at even much particularly quite really so that too very")
 const contractions = ["'s", "'d", "'m", "'ll", "'re", "'ve"]
 
 fn word_set(list: Str) -> Set<Text> {
@@ -39,10 +42,13 @@ pub fn role(spelling: Str) -> Role {
   if openers.has(spelling) { return :opener }
   if links.has(spelling) { return :link }
   if closers.has(spelling) { return :closer }
+  if negations.has(spelling) or spelling.ends_with("n't") { return :negation }
   word = without_contraction(spelling)
-  is_common = fillers.has(word) or links.has(word) or word.size == 1 or word.ends_with("n't")
-  if is_common { :filler } else { :content }
+  if fillers.has(word) or links.has(word) or word.size == 1 { :filler } else { :content }
 }
+
+// A negation reaches past these, as in "not a very good". It doesn't reach past "only" or "just".
+pub fn passes_negation(spelling: Str) -> Bool { softeners.has(spelling) }
 
 fn without_contraction(spelling: Str) -> Str {
   for ending in contractions {
@@ -53,5 +59,6 @@ fn without_contraction(spelling: Str) -> Str {
 }
 
 expect role(each("plot", "author's", "so-so", "本")) == :content
-expect role(each("was", "it's", "i've", "x", "wouldn't")) == :filler
+expect role(each("was", "it's", "i've", "x")) == :filler
+expect role(each("not", "wouldn't")) == :negation
 expect ["too", "of", "up"].map(word => role(word)) == [Role.opener, Role.link, Role.closer]

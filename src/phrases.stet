@@ -1,4 +1,5 @@
 // Detects the words that belong together, and cuts a clause into phrases and single words.
+import ./english
 import ./tally { Tally }
 import ./words { Clause, Word }
 
@@ -19,7 +20,7 @@ pub fn Usage.of(reviews: [List<Clause>]) -> Usage {
 
       for span in runs(clause) {
         run = clause[span.start..span.end]
-        if has_phrase_shape(run) { used.push(key_of(run)) }
+        if has_phrase_shape(run) { used.push(joined_keys(run)) }
       }
     }
 
@@ -32,7 +33,14 @@ pub fn Usage.of(reviews: [List<Clause>]) -> Usage {
 // The words of a clause from `start`, up to but not including `end`.
 pub data Span { start: Int, end: Int } where start < end
 
-pub fn key_of(run: [Word]) -> Text { run.map(word => word.key).join(" ") }
+// All the ways of negating a term share a key, so "wasn't very funny" is a variant of "not funny".
+pub fn key_of(run: [Word]) -> Text {
+  if run[0].role != :negation { return joined_keys(run) }
+  negated = run.find_where(word => word.role == :content) else run.size
+  "not {joined_keys(run[negated..])}"
+}
+
+fn joined_keys(run: [Word]) -> Text { run.map(word => word.key).join(" ") }
 
 pub fn has_content(run: [Word]) -> Bool { run.any(word => word.role == :content) }
 
@@ -57,7 +65,7 @@ fn has_phrase_shape(run: [Word]) -> Bool {
 // A run is a phrase if somebody hyphenated it, or if it accounts for a third of the reviews that
 // use its words, on average. Its first review is left out, since any run has that one.
 fn Usage.is_phrase(self, run: [Word]) -> Bool {
-  key = key_of(run)
+  key = joined_keys(run)
   if @hyphenated.has(key) { return true }
   if not has_phrase_shape(run) { return false }
   word_counts = run.filter(word => word.role == :content).map(word => @tally.count(word.key))
@@ -69,7 +77,8 @@ pub fn Usage.cut(self, clause: [Word]) -> List<Span> {
   // Each word is in exactly one piece, so one that's in a phrase is in nothing else.
   claim every at in 0..clause.size { result.count(span => span.start <= at < span.end) == 1 }
 
-  ends = @phrase_ends(clause)
+  var ends = @phrase_ends(clause)
+  attach_negations(clause, edit ends)
   var spans = List<Span>(), start = 0
   while start < clause.size {
     invariant every at in 0..clause.size {
@@ -89,7 +98,9 @@ pub fn Usage.cut(self, clause: [Word]) -> List<Span> {
 fn Usage.phrase_ends(self, clause: [Word]) -> List<Int> {
   found = runs(clause)
     .filter(span => @is_phrase(clause[span.start..span.end]))
-    .sorted_by(span => (span.start - span.end, -@tally.count(key_of(clause[span.start..span.end]))))
+    .sorted_by(
+      span => (span.start - span.end, -@tally.count(joined_keys(clause[span.start..span.end])))
+    )
 
   var ends = List.filled_by(clause.size, at => at + 1)
   var is_absorbed = List.filled(clause.size, false)
@@ -100,4 +111,19 @@ fn Usage.phrase_ends(self, clause: [Word]) -> List<Int> {
   }
 
   ends
+}
+
+// Extends each negation over the term that follows it, however few reviews do the same. Otherwise
+// "not funny" would count as a vote for "funny".
+fn attach_negations(clause: [Word], edit ends: [Int]) {
+  for start, word in clause {
+    if word.role != :negation or ends[start] > start + 1 { continue }
+    var next = start + 1
+    while next < clause.size and not has_content(clause[next..ends[next]]) {
+      if not english.passes_negation(clause[next].spelling) { break }
+      next += 1
+    }
+
+    if next < clause.size and has_content(clause[next..ends[next]]) { ends[start] = ends[next] }
+  }
 }

@@ -56,6 +56,18 @@ test "of two phrases that overlap, the longer wins, and then the more used" {
     == "plot twist 2:1, dark 0:1, dark-plot 1:0"
 }
 
+test "a negated term isn't a vote for the term" {
+  expect counted(["Funny"], ["Not funny", "It wasn't very funny", "Never funny"])
+    == "not funny 0:3, funny 1:0"
+  expect counted(["I couldn't put it down", "Can't put it down"], ["I put it down"])
+    == "can't put it down 2:0, put it down 0:1"
+  expect counted(["Not a page-turner"], []) == "not a page-turner 1:0"
+}
+
+test "a negation stops at punctuation and at other words" {
+  expect counted([each("No, funny", "Not only funny", "Funny it is not")], []) == "funny 1:0"
+}
+
 // There are only a few, so that they repeat and form phrases.
 table Token | text: Str {
   slow      | " slow"
@@ -65,6 +77,7 @@ table Token | text: Str {
   too       | " too"
   up        | " up"
   was       | " was"
+  never     | " never"
   stop      | "."
 }
 
