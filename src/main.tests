@@ -11,12 +11,12 @@ const few_reviews = """
   """
 
 const few_reviews_table = """
-  term   reviews  admirers  doubters
-  plot         3         1         2
-  story        3         2         1
-  warm         3         3         0
-  dull         2         0         2
-  funny        2         2         0
+  term   reviews  admirers  doubters    lean
+  plot         3         1         2   0.223
+  story        3         2         1  -0.059
+  warm         3         3         0  -0.375
+  dull         2         0         2   0.375
+  funny        2         2         0  -0.286
 
   """
 

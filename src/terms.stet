@@ -1,4 +1,5 @@
 // Finds the terms in two groups' reviews, and counts the reviews that use each.
+import ./lean { Lean, Share }
 import ./phrases { Usage }
 import ./tally { Tally }
 import ./words { Clause }
@@ -8,6 +9,7 @@ pub data Term {
   label: Text,  // The variant that the most reviews use.
   left: Size,   // How many of the left group's reviews use it.
   right: Size,
+  lean: Lean,
 }
 
 pub fn Term.reviews(self) -> Int { @left + @right }
@@ -17,16 +19,27 @@ data Mention { key: Text, spelling: Text }
 
 // Returns every term, with the most used first.
 pub fn count(left_reviews: [Text], right_reviews: [Text]) -> List<Term> {
+  require not left_reviews.is_empty() and not right_reviews.is_empty()
+
   reviews = (left_reviews + right_reviews).map(review => words.clauses(review))
   usage = Usage.of(reviews)
   mentioned = reviews.map(review => mentions(review, usage))
   left = tally_keys(mentioned[..left_reviews.size])
   right = tally_keys(mentioned[left_reviews.size..])
-  terms = labels(mentioned).map((key, label) => {
-    Term { key, label, left: left.count(key), right: right.count(key) }
-  })
-
+  terms = labels(mentioned).map((key, label) => term_of(key, label, left, right))
   terms.sorted_by(term => (-term.reviews(), term.label[..]))
+}
+
+fn term_of(key: Str, label: Str, left: Tally, right: Tally) -> Term {
+  left_share = Share { used: left.count(key), reviews: left.reviews }
+  right_share = Share { used: right.count(key), reviews: right.reviews }
+  Term {
+    key,
+    label,
+    left: left_share.used,
+    right: right_share.used,
+    lean: lean.of_shares(left_share, right_share),
+  }
 }
 
 fn mentions(review: [Clause], usage: Usage) -> List<Mention> {

@@ -12,6 +12,10 @@ test "reviews that are all filler have no terms" {
   expect counted(["It was."], ["So is this, 100%"]) == ""
 }
 
+test "a term's lean goes by the sizes of the groups" {
+  expect count(["Warm"], ["Warm", "Warm", "So", "So"]).map(term => term.lean) == [-125]
+}
+
 test "variants are one term, under the spelling that the most reviews use" {
   expect counted(["Bored, bored, bored.", "Boring!"], ["Boring. It bores me"]) == "boring 2:1"
   expect counted(["The stories"], ["The story"]) == "story 1:1"
@@ -23,7 +27,7 @@ test "a phrase absorbs its words, but only where it occurs" {
 }
 
 test "one review can't make a phrase" {
-  expect counted(["Red barn. Red barn. Red barn."], []) == "barn 1:0, red 1:0"
+  expect counted(["Red barn. Red barn. Red barn."], ["."]) == "barn 1:0, red 1:0"
 }
 
 test "words that are usually apart aren't a phrase" {
@@ -61,11 +65,11 @@ test "a negated term isn't a vote for the term" {
     == "not funny 0:3, funny 1:0"
   expect counted(["I couldn't put it down", "Can't put it down"], ["I put it down"])
     == "can't put it down 2:0, put it down 0:1"
-  expect counted(["Not a page-turner"], []) == "not a page-turner 1:0"
+  expect counted(["Not a page-turner"], ["."]) == "not a page-turner 1:0"
 }
 
 test "a negation stops at punctuation and at other words" {
-  expect counted([each("No, funny", "Not only funny", "Funny it is not")], []) == "funny 1:0"
+  expect counted([each("No, funny", "Not only funny", "Funny it is not")], ["."]) == "funny 1:0"
 }
 
 // There are only a few, so that they repeat and form phrases.
@@ -83,13 +87,16 @@ table Token | text: Str {
 
 fn review_of(tokens: [Token]) -> Text { tokens.map(token => token.text).join("") }
 
-test "repeating what a review says changes nothing" (left: [List<Token>], right: [List<Token>]) {
+// A group with no reviews is refused when the file is read.
+type Drafts = List<List<Token>> where not it.is_empty()
+
+test "repeating what a review says changes nothing" (left: Drafts, right: Drafts) {
   once = left.map(tokens => review_of(tokens))
   others = right.map(tokens => review_of(tokens))
   expect count(once.map(review => "{review}. {review}"), others) == count(once, others)
 }
 
-test "the order of the reviews changes nothing" (left: [List<Token>], right: [List<Token>]) {
+test "the order of the reviews changes nothing" (left: Drafts, right: Drafts) {
   first = left.map(tokens => review_of(tokens))
   second = right.map(tokens => review_of(tokens))
   expect count(first.reversed(), second.reversed()) == count(first, second)
