@@ -1,0 +1,148 @@
+// Packs boxes without overlap, each near where it belongs along the horizontal axis. The origin is
+// the middle of the area, so the center line is x = 0, and y grows downward.
+
+// A box is tried at every this many pixels to the side.
+const drift_step = 4
+
+// Position along the axis means something and height doesn't, so a move sideways costs more.
+const drift_cost = 3
+
+pub data Area {
+  half_width: Size,
+  half_height: Size,
+  max_drift: Size,  // How far a box may be moved along the axis.
+}
+
+// A box that has yet to be placed. `x` is where its middle belongs.
+pub data Shape { x: Int, half_width: Size, height: Size } where half_width > 0
+
+pub data Spot { x: Int, half_width: Size, top: Int, height: Size }
+
+pub fn Spot.left(self) -> Int { @x - @half_width }
+pub fn Spot.right(self) -> Int { @x + @half_width }
+pub fn Spot.bottom(self) -> Int { @top + @height }
+
+pub spec fn are_apart(a: Spot, b: Spot) -> Bool {
+  (a.x - b.x).abs() >= a.half_width + b.half_width
+    or a.top + a.height <= b.top
+    or b.top + b.height <= a.top
+}
+
+pub spec fn is_inside(spot: Spot, area: Area) -> Bool {
+  spot.x.abs() + spot.half_width <= area.half_width
+    and -area.half_height <= spot.top
+    and spot.top + spot.height <= area.half_height
+}
+
+// The spot is the shape's size and near its place. Its middle is on the same side of the center
+// line, or still on the line, and no more of it is across the line than was to begin with.
+pub spec fn is_faithful(spot: Spot, shape: Shape, area: Area) -> Bool {
+  spot.half_width == shape.half_width
+    and spot.height == shape.height
+    and (spot.x - shape.x).abs() <= area.max_drift
+    and (spot.x > 0) == (shape.x > 0)
+    and (spot.x < 0) == (shape.x < 0)
+    and max(spot.half_width - spot.x.abs(), 0) <= max(shape.half_width - shape.x.abs(), 0)
+}
+
+// Places the shapes in order, and returns a spot for each, or none if it didn't fit.
+pub fn pack(shapes: [Shape], area: Area) -> List<Spot?> {
+  claim result.size == shapes.size
+  claim every i in 0..result.size {
+    if result[i] is some(spot) { is_inside(spot, area) and is_faithful(spot, shapes[i], area) }
+  }
+
+  claim every i in 0..result.size {
+    every j in 0..i {
+      if result[i] is some(spot) and result[j] is some(other) { are_apart(spot, other) }
+    }
+  }
+
+  var spots = List<Spot?>(), taken = List<Spot>()
+  var misfits = Set<Shape>()  // The area only fills up, so these needn't be tried again.
+  for shape in shapes {
+    invariant every earlier in spots {
+      if earlier is some(spot) { taken.has(spot) }
+    }
+
+    found = if misfits.has(shape) { none } else { best_spot(shape, taken, area) }
+    if found is some(spot) { taken.push(spot) } else { misfits.add(shape) }
+    spots.push(found)
+  }
+
+  spots
+}
+
+fn best_spot(shape: Shape, taken: [Spot], area: Area) -> Spot? {
+  claim if result is some(spot) {
+    is_inside(spot, area)
+      and is_faithful(spot, shape, area)
+      and every other in taken { are_apart(spot, other) }
+  }
+
+  var best: Spot? = none
+  for drift in 0..=area.max_drift by drift_step {
+    if best is some(spot) and cost(spot, shape) <= drift * drift_cost { break }
+    for x in [shape.x + drift, shape.x - drift] {
+      if not keeps_side(shape, x) or x.abs() + shape.half_width > area.half_width { continue }
+      found = spot_in_column(shape, x, taken, area) else continue
+      if best is some(spot) and cost(spot, shape) <= cost(found, shape) { continue }
+      best = found
+    }
+  }
+
+  best
+}
+
+// A shape may move toward the center line only while it's wholly clear of it.
+fn keeps_side(shape: Shape, x: Int) -> Bool {
+  if shape.x > 0 { return x >= min(shape.x, shape.half_width) }
+  if shape.x < 0 { return x <= max(shape.x, -shape.half_width) }
+  x == 0
+}
+
+fn cost(spot: Spot, shape: Shape) -> Int {
+  (spot.x - shape.x).abs() * drift_cost + (spot.top + spot.height / 2).abs()
+}
+
+// Returns the free spot at `x` that's nearest to the area's middle height.
+fn spot_in_column(shape: Shape, x: Int, taken: [Spot], area: Area) -> Spot? {
+  claim if result is some(spot) {
+    spot == Spot { x, half_width: shape.half_width, top: spot.top, height: shape.height }
+      and -area.half_height <= spot.top <= area.half_height - spot.height
+      and every other in taken { are_apart(spot, other) }
+  }
+
+  start = Spot { x, half_width: shape.half_width, top: -(shape.height / 2), height: shape.height }
+  column = taken.filter(other => other.left() < start.right() and start.left() < other.right())
+  above = slide(start, :up, column, area)
+  below = slide(start, :down, column, area)
+  if above is some(high) and below is some(low) and cost(low, shape) < cost(high, shape) {
+    return low
+  }
+
+  above else below
+}
+
+type Direction = up | down
+
+// Moves the spot past whatever is in its way, until it's free or leaves the area.
+fn slide(start: Spot, direction: Direction, column: [Spot], area: Area) -> Spot? {
+  claim if result is some(spot) {
+    spot == Spot { ..start, top: spot.top }
+      and -area.half_height <= spot.top <= area.half_height - spot.height
+      and every other in column { are_apart(spot, other) }
+  }
+
+  var spot = start
+  while -area.half_height <= spot.top and spot.bottom() <= area.half_height {
+    blocker = column.first_where(other => other.top < spot.bottom() and spot.top < other.bottom())
+      else return spot
+    spot.top = match direction {
+      :up => blocker.top - spot.height
+      :down => blocker.bottom()
+    }
+  }
+
+  none
+}
