@@ -79,12 +79,12 @@ spec fn is_well_placed(placement: Placement, cloud: Cloud, area: Area) -> Bool {
 
 // Tries smaller and smaller type until every term fits. If that never happens, it returns the cloud
 // that shows the most. The terms have to be in order, with the most used first.
-pub fn lay_out(terms: [Term], area: Area) -> Cloud {
+pub fn lay_out(terms: [Term], area: Area, largest_size: Size) -> Cloud {
   require terms.first() is some(top) and top.reviews() > 0
 
   claim is_sound(result, terms, area)
 
-  var scale = TypeScale { top_reviews: terms[0].reviews(), top_size: area.half_height / 3 }
+  var scale = TypeScale { top_reviews: terms[0].reviews(), top_size: largest_size }
   var best = lay_out_at(scale, terms, area)
   while best.placements.any(placement => placement.spot is none) {
     scale.top_size = scale.top_size * 15 / 16

@@ -1,5 +1,7 @@
 const page = Area { half_width: 600, half_height: 300, max_drift: 40 }
 
+fn on_page(terms: [Term]) -> Cloud { lay_out(terms, page, 100) }
+
 fn term(label: Str, reviews: Size, lean: Lean) -> Term {
   Term { key: label, label, left: 0, right: reviews, lean }
 }
@@ -7,36 +9,36 @@ fn term(label: Str, reviews: Size, lean: Lean) -> Term {
 fn unplaced_labels(cloud: Cloud) -> List<Text> { cloud.unplaced().map(left_out => left_out.label) }
 
 test "four times the reviews make type twice the size" {
-  cloud = lay_out([term("plot", 16, 0), term("warm", 4, 300), term("dull", 1, -300)], page)
+  cloud = on_page([term("plot", 16, 0), term("warm", 4, 300), term("dull", 1, -300)])
   expect cloud.placements.map(placement => placement.size) == [100, 50, 25]
 }
 
 test "where there's room, a term is just where its lean puts it" {
-  cloud = lay_out([term("warm", 9, 800), term("plot", 4, 0), term("dull", 4, -400)], page)
+  cloud = on_page([term("warm", 9, 800), term("plot", 4, 0), term("dull", 4, -400)])
   expect cloud.placements.map(placement => placement.spot?.x) == [some(450), some(0), some(-225)]
   expect cloud.placements[0].spot?.right() == page.half_width
 }
 
 test "slight leans aren't stretched across the page" {
-  expect lay_out([term("warm", 9, 20)], page).placements[0].spot?.x == 30
+  expect on_page([term("warm", 9, 20)]).placements[0].spot?.x == 30
 }
 
 test "the type shrinks until everything fits" {
-  cloud = lay_out(List.filled_by(12, n => term("word{n}", 2, 0)), page)
+  cloud = on_page(List.filled_by(12, n => term("word{n}", 2, 0)))
   expect cloud.unplaced() == []
   expect cloud.scale.top_size == 45
 }
 
 test "when a column is full, the least used terms are left out" {
-  cloud = lay_out(List.filled_by(30, n => term("word{n}", 60 - n, 0)), page)
+  cloud = on_page(List.filled_by(30, n => term("word{n}", 60 - n, 0)))
   expect unplaced_labels(cloud) == List.filled_by(11, n => "word{19 + n}")
 }
 
 test "a term that's too wide or too small is left out, and costs the others nothing" {
   long = "ha".repeat(100)
-  cloud = lay_out([term("warm", 400, 500), term(long, 300, 900), term("rare", 2, -300)], page)
+  cloud = on_page([term("warm", 400, 500), term(long, 300, 900), term("rare", 2, -300)])
   expect unplaced_labels(cloud) == [long, "rare"]
-  expect cloud.placements[0] == lay_out([term("warm", 400, 500)], page).placements[0]
+  expect cloud.placements[0] == on_page([term("warm", 400, 500)]).placements[0]
 }
 
 type Uses = Int where 1 <= it <= 500
@@ -46,7 +48,7 @@ test "a term that's drawn is legible, true to scale and near its lean" (
   rest: List<(Uses, Lean)>,
 ) {
   drawn = (rest + [first]).sorted().reversed()
-  cloud = lay_out(drawn.map(((reviews, lean)) => term("word", reviews, lean)), page)
+  cloud = on_page(drawn.map(((reviews, lean)) => term("word", reviews, lean)))
   for placement in cloud.placements {
     spot = placement.spot else continue
     share = F64(placement.term.reviews()) / F64(drawn[0].0)

@@ -3,6 +3,8 @@ import cli
 import csv
 import io
 import system
+import ./layout
+import ./poster
 import ./report
 import ./reviews
 import ./terms
@@ -11,16 +13,22 @@ type Positive = Int where it >= 1, "has to be at least 1"
 
 // Draws a word cloud of what two groups of readers said, from a CSV file of their reviews.
 data Options {
-  file: cli.File?,                 // the reviews (standard input if it's left out)
-  left: Text?,                     // the group to put on the left
-  right: Text?,                    // the group to put on the right
-  group_column: Text = "group",    // the column that has each review's group
-  review_column: Text = "review",  // the column that has each review's text
-  min_reviews: Positive = 2,       // leave out terms that fewer reviews use
+  file: cli.File?,                    // the reviews (standard input if it's left out)
+  out: cli.File?,                     // where to save the result (standard output if it's left out)
+  title: Text = "What readers said",  // the poster's heading
+  width: poster.Width = 1600,         // the poster's width in pixels
+  height: poster.Height = 1100,       // the poster's height in pixels
+  table: Bool,                        // list the terms and their counts in place of the poster
+  left: Text?,                        // the group to put on the left
+  right: Text?,                       // the group to put on the right
+  group_column: Text = "group",       // the column that has each review's group
+  review_column: Text = "review",     // the column that has each review's text
+  min_reviews: Positive = 2,          // leave out terms that fewer reviews use
 }
 
 Options is cli.Cli {
   file as "FILE",
+  out as "-o --out",
   left as "--left GROUP",
   right as "--right GROUP",
   group_column as "--group-column NAME",
@@ -28,7 +36,7 @@ Options is cli.Cli {
 }
 
 // The ways that a run can fail. Each one holds the message for the user.
-type Failure = bad_reviews(Text) | read_failed(Text) | write_failed(Text)
+type Failure = bad_reviews(Text) | bad_option(Text) | read_failed(Text) | write_failed(Text)
 
 fn read_groups(options: Options) -> reviews.Groups {
   input = io.reader_or_stdin(options.file?.path()).read_all() catch e {
@@ -51,15 +59,41 @@ fn read_groups(options: Options) -> reviews.Groups {
   }
 }
 
+fn overwrites_input(options: Options) -> Bool {
+  options.file is some(file)
+    and options.out is some(out)
+    and io.is_same_file(file.path(), out.path())
+}
+
+fn write(options: Options, output: Str) {
+  // The output is written only once it's known not to be the file of reviews.
+  claim before io.save_or_print(_, _) { overwrites_input returned false }
+
+  {
+    if overwrites_input(options) { fail Failure.bad_option("--out is the file of reviews") }
+    io.save_or_print(options.out?.path(), add => add(output))
+  } catch io.Error(e) {
+    fail Failure.write_failed("{e}")
+  }
+}
+
 fn run(options: Options) {
   groups = read_groups(options)
-  used = terms.count(groups.left.reviews, groups.right.reviews)
-    .filter(term => term.reviews() >= options.min_reviews)
-  output = report.term_table(groups, used)
-  io.with_stdout(add => add(output)) catch e { fail Failure.write_failed("{e}") }
   if groups.skipped > 0 {
     io.print_error("Skipped {groups.skipped.with_noun("row", "rows")}: blank, or in neither group.")
   }
+
+  used = terms.count(groups.left.reviews, groups.right.reviews)
+    .filter(term => term.reviews() >= options.min_reviews)
+  if options.table { return write(options, report.term_table(groups, used)) }
+  if used.is_empty() {
+    fail Failure.bad_reviews("there are no terms to draw with --min-reviews {options.min_reviews}")
+  }
+
+  page = poster.Page { width: options.width, height: options.height }
+  cloud = layout.lay_out(used, page.cloud_area(), page.largest_size())
+  write(options, poster.draw(cloud, groups, options.title, page))
+  io.print_error(report.summary(cloud, groups))
 }
 
 fn report_error(exit_code: u8, message: Str) -> u8 {
@@ -71,7 +105,7 @@ fn main() -> u8 {
   run(options) catch failure {
     return match failure {
       :bad_reviews(message) => report_error(1, message)
-      :read_failed(message) => report_error(2, message)
+      :bad_option(message) | :read_failed(message) => report_error(2, message)
       :write_failed(message) => report_error(3, message)
     }
   }

@@ -1,5 +1,5 @@
 // These tests run the real main on a simulated machine.
-import server/scenarios { CommandResult, run_command }
+import server/scenarios { CommandResult, check_all_or_nothing, read_file, run_command }
 
 const few_reviews = """
   group,review
@@ -30,14 +30,15 @@ fn refusal(exit_code: u8, message: Str) -> CommandResult {
 
 test "reviews come from a file or from standard input" with scenarios {
   with_tool(() => {
-    expect run_command("in.csv") == CommandResult { stdout: few_reviews_table }
+    expect run_command("in.csv --table") == CommandResult { stdout: few_reviews_table }
     expect run_command("", input: few_reviews) == run_command("in.csv")
   })
 }
 
 test "terms that too few reviews use are left out" with scenarios {
   with_tool(() => {
-    expect run_command("in.csv --min-reviews 3").stdout.lines() == few_reviews_table.lines()[..4]
+    expect run_command("in.csv --table --min-reviews 3").stdout.lines()
+      == few_reviews_table.lines()[..4]
     expect run_command("in.csv --min-reviews 0").exit_code == 2
   })
 }
@@ -62,4 +63,51 @@ test "bad input is refused with a reason" with scenarios {
       "choose two of these groups with --left and --right: admirers, doubters, unsure",
     )
   })
+}
+
+test "the poster is printed, or saved" with scenarios {
+  with_tool(() => {
+    printed = run_command("in.csv")
+    expect printed.stdout.starts_with("<svg ") and printed.stderr == "Drew 5 of 5 terms.\n"
+    expect run_command("in.csv -o out.svg") == CommandResult { stderr: printed.stderr }
+    expect read_file("out.svg") == printed.stdout
+  })
+}
+
+test "a term that doesn't fit is listed" with scenarios {
+  long = "ha".repeat(100)
+  with_tool(() => {
+    result = run_command("", input: "{few_reviews} {long}\ndoubters,{long}")
+    expect result.exit_code == 0
+    expect result.stderr.lines().map(line => line.words().list().join(" ")) == [
+      "Drew 5 of 6 terms. These didn't fit:",
+      "term reviews admirers doubters lean",
+      "{long} 2 0 2 0.334",
+    ]
+  })
+}
+
+test "an empty poster is refused" with scenarios {
+  with_tool(() => {
+    expect run_command("in.csv --min-reviews 4")
+      == refusal(1, "there are no terms to draw with --min-reviews 4")
+  })
+}
+
+test "the reviews aren't overwritten" with scenarios {
+  with_tool(() => {
+    expect run_command("in.csv -o ./in.csv") == refusal(2, "--out is the file of reviews")
+    expect read_file("in.csv") == few_reviews
+  })
+}
+
+test "a poster that can't be saved is reported" with scenarios {
+  with_tool(() => {
+    expect run_command("in.csv -o no/out.svg")
+      == refusal(3, "\"no/out.svg\": no such file or folder")
+  })
+}
+
+test "whatever fails, no part of a poster is left" with scenarios {
+  with_tool(() => check_all_or_nothing("in.csv -o out.svg"))
 }

@@ -5,7 +5,7 @@
 const drift_step = 4
 
 // Position along the axis means something and height doesn't, so a move sideways costs more.
-const drift_cost = 3
+const drift_cost = 2
 
 pub data Area {
   half_width: Size,
@@ -82,7 +82,7 @@ fn best_spot(shape: Shape, taken: [Spot], area: Area) -> Spot? {
 
   var best: Spot? = none
   for drift in 0..=area.max_drift by drift_step {
-    if best is some(spot) and cost(spot, shape) <= drift * drift_cost { break }
+    if best is some(spot) and cost(spot, shape) <= (drift * drift_cost).pow(2) { break }
     for x in [shape.x + drift, shape.x - drift] {
       if not keeps_side(shape, x) or x.abs() + shape.half_width > area.half_width { continue }
       found = spot_in_column(shape, x, taken, area) else continue
@@ -101,8 +101,9 @@ fn keeps_side(shape: Shape, x: Int) -> Bool {
   x == 0
 }
 
+// Squaring makes terms with the same lean gather in a clump, and not in a column.
 fn cost(spot: Spot, shape: Shape) -> Int {
-  (spot.x - shape.x).abs() * drift_cost + (spot.top + spot.height / 2).abs()
+  ((spot.x - shape.x) * drift_cost).pow(2) + (spot.top + spot.height / 2).pow(2)
 }
 
 // Returns the free spot at `x` that's nearest to the area's middle height.

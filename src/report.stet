@@ -1,5 +1,6 @@
 // What the command says in plain text.
 import unicode
+import ./layout { Cloud }
 import ./lean { full_lean }
 import ./reviews { Groups }
 import ./terms { Term }
@@ -12,4 +13,13 @@ pub fn term_table(groups: Groups, terms: [Term]) -> Text {
   }
 
   unicode.format_table(rows, [:left, :right, :right, :right, :right])
+}
+
+// Says how many terms were drawn, and names every one that wasn't.
+pub fn summary(cloud: Cloud, groups: Groups) -> Text {
+  unplaced = cloud.unplaced()
+  total = cloud.placements.size
+  drew = "Drew {(total - unplaced.size).with_commas()} of {total.with_noun("term", "terms")}."
+  if unplaced.is_empty() { return drew }
+  "{drew} These didn't fit:\n{term_table(groups, unplaced).trim_end()}"
 }

@@ -1,0 +1,53 @@
+const page = Page { width: 1000, height: 700 }
+
+fn poster_of(terms: [Term], title: Str = "Title", left_name: Str = "fans") -> Text {
+  groups = Groups {
+    left: Group { name: left_name, reviews: List.filled(20, "") },
+    right: Group { name: "critics", reviews: List.filled(10, "") },
+    skipped: 0,
+  }
+
+  draw(layout.lay_out(terms, page.cloud_area(), page.largest_size()), groups, title, page)
+}
+
+fn term(label: Str, left: Size, right: Size, toward: Lean) -> Term {
+  Term { key: label, label, left, right, lean: toward }
+}
+
+// Returns an attribute of the first text element that says `text`.
+fn attribute(svg: Str, text: Str, name: Str) -> Int? {
+  line = try svg.lines().first_where(each_line => each_line.contains(">{text}</text>"))
+  element = line.cut_text("<text").1
+  value = try (try element).replace("'", "\"").cut_text(" {name}=\"").1
+  Text(value.cut('"').0).to_int()
+}
+
+test "a term stands over the mark for its ratio, in the type that the scale gives its count" {
+  svg = poster_of([term("warm", 16, 0, -800), term("plot", 6, 3, 0), term("dull", 0, 4, 500)])
+  expect attribute(svg, "plot", "x") == 500 and attribute(svg, "even", "x") == 500
+  expect attribute(svg, "dull", "x") == 500 + 223 and attribute(svg, "3×", "x") == 500 - 223
+  expect attribute(svg, "warm", "font-size") == 62 and attribute(svg, "16", "font-size") == 62
+  expect attribute(svg, "dull", "font-size") == 31 and attribute(svg, "4", "font-size") == 31
+  expect svg.contains("<title>fans: 6 of 20, critics: 3 of 10</title>")
+  expect not svg.contains("Didn't fit")
+}
+
+test "the poster names what didn't fit, as far as one line allows" {
+  terms = List.filled_by(100, n => term("word{n}", 2, 1, 0))
+  tiny = [term("plot", 200, 100, 0), term("rare", 2, 1, 0), term("odd", 2, 1, 0)]
+  expect poster_of(tiny).contains("fit: rare, odd</text>")
+  expect poster_of(terms).contains(" more</text>")
+  expect poster_of([term("ha".repeat(100), 2, 1, 0)]).contains("fit: 1 term</text>")
+}
+
+test "a title or a group's name can't break the markup" {
+  svg = poster_of([term("plot", 2, 1, 0)], title: "<b>War & Peace\u{1}", left_name: "</svg>")
+  expect svg.contains("&lt;b&gt;War &amp; Peace") and not svg.has(1) and svg.count("</svg>") == 1
+}
+
+test "a long title is set smaller" {
+  title = "m".repeat(50)
+  expect attribute(poster_of([term("plot", 2, 1, 0)], title), title, "font-size") == 20
+}
+
+expect [-1000, 0, 1000].map(toward => color(toward)) == ["#006882", "#706c66", "#ba3e16"]
