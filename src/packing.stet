@@ -59,18 +59,28 @@ pub fn pack(shapes: [Shape], area: Area) -> List<Spot?> {
   }
 
   var spots = List<Spot?>(), taken = List<Spot>()
-  var misfits = Set<Shape>()  // The area only fills up, so these needn't be tried again.
+  var misfits = List<Shape>()
   for shape in shapes {
     invariant every earlier in spots {
       if earlier is some(spot) { taken.has(spot) }
     }
 
-    found = if misfits.has(shape) { none } else { best_spot(shape, taken, area) }
-    if found is some(spot) { taken.push(spot) } else { misfits.add(shape) }
+    // The area only fills up, so there's no use in searching again for as much room or more.
+    if misfits.any(misfit => needs_as_much_room(shape, misfit)) {
+      spots.push(none)
+      continue
+    }
+
+    found = best_spot(shape, taken, area)
+    if found is some(spot) { taken.push(spot) } else { misfits.push(shape) }
     spots.push(found)
   }
 
   spots
+}
+
+fn needs_as_much_room(shape: Shape, other: Shape) -> Bool {
+  shape.x == other.x and shape.half_width >= other.half_width and shape.height >= other.height
 }
 
 fn best_spot(shape: Shape, taken: [Spot], area: Area) -> Spot? {
