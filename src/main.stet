@@ -24,11 +24,13 @@ data Options {
   group_column: Text = "group",       // the column that has each review's group
   review_column: Text = "review",     // the column that has each review's text
   min_reviews: Positive = 2,          // leave out terms that fewer reviews use
+  ignore: List<Text>,                 // leave out this term and its variants
 }
 
 Options is cli.Cli {
   file as "FILE",
   out as "-o --out",
+  ignore as "--ignore TERM",
   left as "--left GROUP",
   right as "--right GROUP",
   group_column as "--group-column NAME",
@@ -83,8 +85,8 @@ fn run(options: Options) {
     io.print_error("Skipped {groups.skipped.with_noun("row", "rows")}: blank, or in neither group.")
   }
 
-  used = terms.count(groups.left.reviews, groups.right.reviews)
-    .filter(term => term.reviews() >= options.min_reviews)
+  counted = terms.count(groups.left.reviews, groups.right.reviews)
+  used = terms.select(counted, options.min_reviews, options.ignore)
   if options.table { return write(options, report.term_table(groups, used)) }
   if used.is_empty() {
     fail Failure.bad_reviews("there are no terms to draw with --min-reviews {options.min_reviews}")

@@ -43,6 +43,13 @@ test "terms that too few reviews use are left out" with scenarios {
   })
 }
 
+test "ignored terms are left out" with scenarios {
+  with_tool(() => {
+    result = run_command("in.csv --table --ignore stories --ignore warm")
+    expect result.stdout.lines().map(line => line.cut(' ').0) == ["term", "plot", "dull", "funny"]
+  })
+}
+
 test "skipped rows are reported" with scenarios {
   with_tool(() => {
     options = "--group-column stars --review-column text --left 1 --right 5"

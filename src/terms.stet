@@ -30,6 +30,16 @@ pub fn count(left_reviews: [Text], right_reviews: [Text]) -> List<Term> {
   terms.sorted_by(term => (-term.reviews(), term.label[..]))
 }
 
+// Drops the terms that too few reviews use, and those that are variants of an ignored word or
+// phrase.
+pub fn select(terms: [Term], min_reviews: Int, ignored: [Text]) -> List<Term> {
+  ignored_keys = ignored
+    .map(text => words.clauses(text).flat_map(clause => clause))
+    .filter(run => not run.is_empty())
+    .map(run => phrases.key_of(run))
+  terms.filter(term => term.reviews() >= min_reviews and not ignored_keys.has(term.key))
+}
+
 fn term_of(key: Str, label: Str, left: Tally, right: Tally) -> Term {
   left_share = Share { used: left.count(key), reviews: left.reviews }
   right_share = Share { used: right.count(key), reviews: right.reviews }

@@ -72,6 +72,12 @@ test "a negation stops at punctuation and at other words" {
   expect counted([each("No, funny", "Not only funny", "Funny it is not")], ["."]) == "funny 1:0"
 }
 
+test "ignoring a word drops its variants, but not a phrase that has it" {
+  terms = count(["Books. Book club. Plot twist", "Not funny"], ["Book club. Plot twist. Sea"])
+  kept = select(terms, 1, ["BOOK", "plot-twists", "isn't funny", "?"])
+  expect kept.map(term => term.label) == ["book club", "sea"]
+}
+
 // There are only a few, so that they repeat and form phrases.
 table Token | text: Str {
   slow      | " slow"
