@@ -8,7 +8,7 @@ pub type Role =
   | negation  // It joins the term that follows it, as in "not funny".
   | filler    // It's too common to say anything about a book.
 
-const openers = word_set("too well")
+const openers = word_set("nothing too well one two three four five six seven eight nine ten")
 const links = word_set("a an and at by for in it me my of on the to")
 const negations = word_set("cannot never no not")
 const closers = word_set("away down off out over up")
@@ -21,12 +21,12 @@ const fillers = word_set("""
   finds found from further get gets getting go goes going gone got had has have having he her here
   hers herself him himself his how however i if indeed instead into is its itself just least less
   let lot lots made make makes making many may maybe might mine more most much must myself neither
-  nobody none nor nothing now often once one only onto or other others our ours own particularly
-  perhaps quite rather really said same say says seem seemed seems shall she should simply since so
-  some someone something sometimes still such than that their theirs them themselves then there
-  these they thing things this those though through throughout till toward towards two under until
-  upon us very was way we went were what when where whether which while who whom whose why will with
-  within without would yet you your yours yourself
+  nobody none nor now often once only onto or other others our ours own particularly perhaps quite
+  rather really said same say says seem seemed seems shall she should simply since so some someone
+  something sometimes still such than that their theirs them themselves then there these they thing
+  things this those though through throughout till toward towards under until upon us very was way
+  we went were what when where whether which while who whom whose why will with within without would
+  yet you your yours yourself
   """)
 
 const softeners = word_set("a all an at even much particularly quite really so that too very")
@@ -44,7 +44,8 @@ pub fn role(spelling: Str) -> Role {
   if closers.has(spelling) { return :closer }
   if negations.has(spelling) or spelling.ends_with("n't") { return :negation }
   word = without_contraction(spelling)
-  if fillers.has(word) or links.has(word) or word.size == 1 { :filler } else { :content }
+  is_common = fillers.has(word) or openers.has(word) or links.has(word) or word.size == 1
+  if is_common { :filler } else { :content }
 }
 
 // A negation reaches past these, as in "not a very good". It doesn't reach past "only" or "just".
@@ -59,6 +60,6 @@ fn without_contraction(spelling: Str) -> Str {
 }
 
 expect role(each("plot", "author's", "so-so", "本")) == :content
-expect role(each("was", "it's", "i've", "x")) == :filler
+expect role(each("was", "it's", "one's", "i've", "x")) == :filler
 expect role(each("not", "wouldn't")) == :negation
 expect ["too", "of", "up"].map(word => role(word)) == [Role.opener, Role.link, Role.closer]

@@ -45,6 +45,8 @@ test "small words can be part of a phrase" {
     == "waste of time 1:1, gave 1:0, long 1:0"
   expect counted(["Too long, I gave up"], ["Far, far too long; gave up."])
     == "gave up 1:1, too long 1:1, far 0:1"
+  expect counted(["Five stars", "Five stars. Three!"], ["Nothing happens", "Nothing happened"])
+    == "five stars 2:0, nothing happens 0:2"
 }
 
 test "a phrase's variants are folded, with or without a hyphen" {
