@@ -6,6 +6,7 @@ pub const font_family = "Helvetica, Arial, 'Liberation Sans', sans-serif"
 
 // The tables are for type of this size.
 const em = 1000
+const mark_height = 230
 
 // The room that a line of text takes along, above and below its baseline.
 pub data Extent { width: Size, ascent: Size, descent: Size }
@@ -31,20 +32,29 @@ pub fn Extent.at_size(self, size: Size) -> Extent {
   }
 }
 
-// Outside the Latin alphabet this is an estimate, which errs on the tall side.
+// Marks stack, so each one adds room both above and below its letter.
 fn measure_grapheme(grapheme: Str) -> Extent {
-  base = unicode.nfd(grapheme)[0]
-  if base >= 0x80 {
-    width = 600 * max(unicode.display_width(grapheme), 1)
-    return Extent { width, ascent: 1050, descent: 400 }
-  }
-
-  has_accent = grapheme.size > 1
+  parts = unicode.nfd(grapheme)
+  marks = parts.char_list().count(c => unicode.category(c) == :nonspacing_mark)
+  base = if parts[0] < 0x80 { measure_ascii(parts[0]) } else { estimate(grapheme) }
   Extent {
-    width: width_of(base),
-    ascent: if has_accent { 950 } else if "acegmnopqrsuvwxyz- ".has(base) { 550 } else { 740 },
-    descent: if has_accent or "gjpqyQ,;()[]\{}|_@$".has(base) { 220 } else { 20 },
+    ..base,
+    ascent: base.ascent + marks * mark_height,
+    descent: base.descent + marks * mark_height,
   }
+}
+
+fn measure_ascii(letter: u8) -> Extent {
+  Extent {
+    width: width_of(letter),
+    ascent: if "acegmnopqrsuvwxyz- ".has(letter) { 550 } else { 740 },
+    descent: if "gjpqyQ,;()[]\{}|_@$".has(letter) { 220 } else { 20 },
+  }
+}
+
+// There's no table for other letters. This errs on the tall side.
+fn estimate(grapheme: Str) -> Extent {
+  Extent { width: 600 * max(unicode.display_width(grapheme), 1), ascent: 900, descent: 300 }
 }
 
 const widths: List<(Text, Size)> = [
@@ -82,6 +92,10 @@ test "narrow letters take less room than wide ones" {
 test "a word is as tall as its letters" {
   expect measure("rare") == Extent { width: 1890, ascent: 550, descent: 20 }
   expect measure("plot").at_size(10) == Extent { width: 19, ascent: 8, descent: 3 }
+}
+
+test "each stacked accent makes a word taller" {
+  expect ["a", "á", "á\u{302}\u{303}"].map(word => measure(word).ascent) == [550, 780, 1240]
 }
 
 test "every printable ASCII character is in the table once" {
