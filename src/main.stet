@@ -40,12 +40,20 @@ Options is cli.Cli {
 // The ways that a run can fail. Each one holds the message for the user.
 type Failure = bad_reviews(Text) | bad_option(Text) | read_failed(Text) | write_failed(Text)
 
-fn read_groups(options: Options) -> reviews.Groups {
-  input = io.reader_or_stdin(options.file?.path()).read_all() catch e {
-    fail Failure.read_failed("{e}")
+// `source` is the file that the bytes came from, even if that was by way of standard input.
+data Input { bytes: List<u8>, source: io.Stat? }
+
+fn read_input(file: cli.File?) -> Input {
+  if file is some(named) {
+    return Input { bytes: io.reader(named.path()).read_all(), source: io.stat(named.path()) }
   }
 
-  text = input.utf8() else fail Failure.bad_reviews("the reviews aren't UTF-8 text")
+  redirected = io.open_stdin() else return Input { bytes: io.read_stdin(), source: none }
+  Input { bytes: redirected.read_all(), source: redirected.stat() }
+}
+
+fn parse_groups(input: Input, options: Options) -> reviews.Groups {
+  text = input.bytes.utf8() else fail Failure.bad_reviews("the reviews aren't UTF-8 text")
   selection = reviews.Selection {
     group_column: options.group_column,
     review_column: options.review_column,
@@ -61,40 +69,45 @@ fn read_groups(options: Options) -> reviews.Groups {
   }
 }
 
-fn overwrites_input(options: Options) -> Bool {
-  options.file is some(file)
-    and options.out is some(out)
-    and io.is_same_file(file.path(), out.path())
+fn overwrites(out: cli.File?, input: Input) -> Bool {
+  out is some(file)
+    and input.source is some(source)
+    and io.stat(file.path()) is some(existing)
+    and existing.is_same_file(source)
 }
 
-fn write(options: Options, output: Str) {
-  // The output is written only once it's known not to be the file of reviews.
-  claim before io.save_or_print(_, _) { overwrites_input returned false }
+fn write(out: cli.File?, output: Str, input: Input) {
+  // Nothing is saved until the output is known not to be the file of reviews.
+  claim before io.save_or_print(_, _) { overwrites returned false }
 
   {
-    if overwrites_input(options) { fail Failure.bad_option("--out is the file of reviews") }
-    io.save_or_print(options.out?.path(), add => add(output))
+    if overwrites(out, input) { fail Failure.bad_option("--out is the file of reviews") }
+    io.save_or_print(out?.path(), add => add(output))
   } catch io.Error(e) {
     fail Failure.write_failed("{e}")
   }
 }
 
 fn run(options: Options) {
-  groups = read_groups(options)
+  input = read_input(options.file) catch e { fail Failure.read_failed("{e}") }
+  groups = parse_groups(input, options)
   if groups.skipped > 0 {
     io.print_error("Skipped {groups.skipped.with_noun("row", "rows")}: blank, or in neither group.")
   }
 
   counted = terms.count(groups.left.reviews, groups.right.reviews)
   used = terms.select(counted, options.min_reviews, options.ignore)
-  if options.table { return write(options, report.term_table(groups, used)) }
+  if options.table {
+    return write(options.out, report.term_table(groups, used), input)
+  }
+
   if used.is_empty() {
     fail Failure.bad_reviews("there are no terms to draw with --min-reviews {options.min_reviews}")
   }
 
   page = poster.Page { width: options.width, height: options.height }
   cloud = layout.lay_out(used, page.cloud_area(), page.largest_size())
-  write(options, poster.draw(cloud, groups, options.title, page))
+  write(options.out, poster.draw(cloud, groups, options.title, page), input)
   io.print_error(report.summary(cloud, groups))
 }
 

@@ -11,4 +11,19 @@ code=0
 test "$code" = 2
 grep -q 'no such file or folder' err
 
+# The reviews aren't overwritten through a link, or when they come by standard input.
+cp in.csv kept.csv
+ln -s in.csv link.svg
+for arguments in 'in.csv -o link.svg' '-o in.csv'; do
+  code=0
+  "$PROGRAM" $arguments < in.csv 2> err || code=$?
+  test "$code" = 2
+  grep -q 'is the file of reviews' err
+  cmp in.csv kept.csv
+done
+
+echo old > poster.svg
+"$PROGRAM" -o poster.svg < in.csv
+cmp out poster.svg
+
 "$PROGRAM" --help | grep -q usage
