@@ -18,3 +18,25 @@
 5. Every term is either drawn or listed as not fitting.
 6. A term that more reviews use is never drawn in smaller type.
 7. The reviews are never overwritten by the output.
+
+## Other rules that a user would notice
+- Cells may be separated by commas, semicolons, tabs or bars. Columns and groups are matched whatever
+  their case.
+- The groups take their sides in alphabetical order, unless `--left` or `--right` says otherwise.
+- A row with a blank review is skipped, and doesn't add to its group's size. A review with no group
+  is an error, unless both groups are named. Skipped rows are counted on standard error.
+- The variants that are folded are case, Latin accents, hyphens, possessives, plurals, -ed and -ing.
+  -ly, -er and irregular verbs aren't.
+- A term is shown in lower case, in the spelling that the most reviews use. A tie goes to the shorter.
+- Filler words, numbers and single ASCII letters aren't terms by themselves.
+- A phrase has two to four words, and doesn't cross punctuation or a line break. The reviews that use
+  it, less one, have to be at least a third of the average for its words. Words that any reviewer
+  hyphenated are a phrase too.
+- Of two phrases that overlap, the longer wins, then the more used, and then the earlier.
+- A negation joins the term just after it, even past "a" or "very", and all negations of a term are
+  one term. It reaches no further, so "I don't think it's good" still counts for "good".
+- `--ignore` drops a term and its variants, but not the longer phrases that have it.
+- The type shrinks until every term fits, or else takes the size that shows the most, weighted by
+  reviews. A term that would be smaller than 12 pixels is listed as not fitting. That isn't an error.
+- If no term has enough reviews, no poster is written, and the exit code is 1.
+- `--out` replaces an existing file, all or nothing.

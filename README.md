@@ -1,3 +1,56 @@
 # diffcloud
 
-Draws a word cloud of what two groups of readers said about a book. See SPEC.md.
+Draws a poster of what two groups of readers said about a book. A term's size shows how many reviews
+use it, and its place from left to right shows which group favors it.
+
+Build it with `stet release -o out/diffcloud`, and try it on the sample:
+
+    out/diffcloud examples/reviews.csv --title "The Salt Lantern" -o poster.svg
+    out/diffcloud examples/reviews.csv --left doubters --ignore book --min-reviews 3 -o poster.svg
+    out/diffcloud examples/reviews.csv --table
+
+The reviews are a CSV file in UTF-8, with a `group` column and a `review` column:
+
+    group,review
+    admirers,"A slow burn, and worth every page."
+    doubters,Too long and too slow.
+
+If it has more than two groups, choose with `--left` and `--right`. Terms that don't fit are listed
+on standard error, and the first of them at the foot of the poster. A larger `--width` and `--height`
+make room for more. `--help` has all the options. The exit code is 1 for a problem in the reviews, 2
+for a wrong option or an unreadable file, and 3 if the output can't be written.
+
+## How to read the poster
+- **Terms** are words and phrases. "Bored" and "boring" are one term, "slow burn" isn't also counted
+  as "slow", and "not funny" isn't counted as "funny". By default, a term needs two reviews.
+- **Size.** A letter's area is in proportion to the number of reviews that use the term.
+- **Position** compares the shares of each group's reviews that use the term. To temper small counts,
+  both shares are first raised by the weight of one review from each group. So with groups of equal
+  size, 2 reviews against 0 stand at 2×, and 18 against 0 at 10×. The table's `lean` is the
+  difference of those shares over their sum. Packing may move a term along the axis by up to a
+  twelfth of the axis's length.
+
+## What's proved
+- Adding a review to the counts adds exactly one for each term that's found in it, however often it
+  repeats.
+- When a clause is cut into phrases and single words, each word lands in exactly one piece.
+- Given its counts, a term leans toward the group with the larger share, and is even only if the
+  shares are equal. A term that n reviews use leans by at most n / (n + 2), rounded up to a thousandth.
+- In the layout, no two terms' boxes overlap or leave the cloud's area. A term's middle is on the side
+  that it leans to, and an even term is centered on the line. The packer never moves more of a box
+  across the line than was there to begin with.
+- The layout gives every term a place or reports that it didn't fit, and a term that more reviews use
+  never gets smaller type.
+
+## What's only tested
+- Reading the CSV, splitting words, folding variants, choosing phrases, and passing those on to be
+  counted.
+- That the packer finds room where there is some.
+- That the SVG and the list show what the layout decided. test/large.py checks both against its own
+  counts, for 10,000 reviews.
+- The sizes of the letters. They're those of bold Helvetica, and are estimates outside the Latin
+  alphabet. The SVG holds each term to its measured width in any font, but not to its height.
+
+Each run checks that `--out` isn't the file of reviews before it saves.
+
+100,000 reviews of 30 words take about 9 seconds and 1.1 GB of memory.
