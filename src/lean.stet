@@ -28,7 +28,11 @@ pub fn of_shares(left: Share, right: Share) -> Lean {
 
   spec used = left.used + right.used
   spec difference = (right_share - left_share).abs()
+
+  // Each review adds at most `tempering` to the difference, and the sum has two more of those.
   prove difference <= used * tempering
+
+  // So the difference is at most used / (used + 2) of the sum.
   prove difference * (used + 2) <= used * (left_share + right_share)
   proof stays_below(lean.abs() - 1, difference, left_share + right_share, used)
   lean
