@@ -120,3 +120,104 @@ test "each occurrence of a word is in exactly one term" (drafts: [List<Token>]) 
     }
   }
 }
+
+// The words in these two tables come from the owner's rule, and not from english.stet.
+table Negation | text: Str {
+  plain        | "not"
+  no           | "no"
+  not_ever     | "never"
+  cannot       | "cannot"
+  contracted   | "didn't"
+  neither      | "neither"
+  nor          | "nor"
+  hardly       | "hardly"
+}
+
+table Passed   | text: Str {
+  a            | "a"
+  all          | "all"
+  an           | "an"
+  any          | "any"
+  as_word      | "as"
+  at           | "at"
+  even         | "even"
+  feel         | "feel"
+  much         | "much"
+  my           | "my"
+  particularly | "particularly"
+  quite        | "quite"
+  really       | "really"
+  seem         | "seem"
+  so           | "so"
+  that         | "that"
+  the          | "the"
+  too          | "too"
+  very         | "very"
+  find_it      | "find it"
+  find_this    | "find this"
+  find_them    | "find them"
+  found_it     | "found it"
+  found_this   | "found this"
+  found_them   | "found them"
+}
+
+data Denial { negation: Negation, passed: List<Passed> }
+
+fn Denial.text(self) -> Text {
+  ([@negation.text] + @passed.map(word => word.text)).join(" ")
+}
+
+// Another reviewer writes each of these with hyphens, which makes it a phrase.
+table Subject | text: Str {
+  funny       | "funny"
+  page_turner | "page turner"
+  cup_of_tea  | "cup of tea"
+}
+
+fn Subject.hyphenated(self) -> Text { @text.replace(" ", "-") }
+
+data Remark { denial: Denial?, subject: Subject, has_hyphens: Bool }
+
+fn Remark.text(self) -> Text {
+  subject: Text = if @has_hyphens { @subject.hyphenated() } else { @subject.text }
+  if @denial is some(denial) { "{denial.text()} {subject}" } else { subject }
+}
+
+test "a review counts once for just what it affirms and what it denies" (remarks: [Remark]) {
+  glossary = Subject.all.map(subject => subject.hyphenated()).join(". ")
+  terms = count([glossary], [remarks.map(remark => remark.text()).join(". ")])
+  meanings = remarks.map(remark => (remark.subject, remark.denial is none))
+  expect terms.sum(term => term.right) == Set.of(meanings).size
+
+  for meaning in meanings {
+    wordings = remarks
+      .filter(remark => (remark.subject, remark.denial is none) == meaning)
+      .map(remark => remark.text())
+    (subject, is_affirmed) = meaning
+    if is_affirmed {
+      expect terms.any(term => {
+        term.label.replace("-", " ") == subject.text and (term.left, term.right) == (1, 1)
+      })
+    } else {
+      expect terms.count(term => wordings.has(term.label) and (term.left, term.right) == (0, 1))
+        == 1
+    }
+  }
+}
+
+test "ignoring one negation of a term drops them all" (said: Denial, ignored: Denial) {
+  subject = each(Subject.all)
+  terms = count([subject.hyphenated()], ["{said.text()} {subject.text}"])
+  kept = select(terms, 1, ["{ignored.text()} {subject.text}"])
+  expect kept.map(term => (term.label, term.right)) == [(subject.hyphenated(), 0)]
+}
+
+test "a negation is no term by itself" (denial: Denial) {
+  expect counted([denial.text()], ["{each(Negation.all).text}'s"]) == ""
+}
+
+test "anything else stops a negation" (denial: Denial, rest: [Passed]) {
+  stop = each("find", "found", "it", "this", "them", "find it's", "find, it", "only", ",", "\n")
+  after = rest.map(word => word.text).join(" ")
+  expect counted(["{denial.text()} {stop} {after} funny"], ["."]) == "funny 1:0"
+}
