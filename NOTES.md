@@ -1,14 +1,7 @@
 # Notes
 
 ## Open questions about the spec
-- **How do the reviews arrive?** It doesn't say. They're read from a CSV file, in which the shop has
-  already put each review in a group. The program doesn't guess who is an admirer.
-- **When is a term on a side of the center line?** A term is read by its middle, so a wide term that
-  barely leans may lie across the line. Moving it clear would overstate its lean. Packing never adds
-  to the part that's across, and a term that neither group favors stays centered on the line.
-- **What does "favors" mean if the groups differ in size?** The group in which the larger *share* of
-  reviews uses the term, and not the one with the larger count.
-- **Which language?** Any words are counted, but the variants and the filler words are English.
+None.
 
 ## Rules that must always hold
 1. A review counts once for a term, however often it repeats it.
@@ -18,8 +11,13 @@
 5. Every term is either drawn or listed as not fitting.
 6. A term that more reviews use is never drawn in smaller type.
 7. The reviews are never overwritten by the output.
+8. An occurrence that a negation reaches counts for the negated term, and never for the plain one.
+9. A review counts once for a negated term, in however many ways it words it.
 
 ## Other rules that a user would notice
+- The shop puts each review in a group. The program doesn't guess who is an admirer.
+- A term's side goes by its middle, so a wide term that barely leans may lie across the center line.
+- Any words are counted, but the variants, the filler words and the negations are English.
 - Cells may be separated by commas, semicolons, tabs or bars. Columns and groups are matched whatever
   their case.
 - The groups take their sides in alphabetical order, unless `--left` or `--right` says otherwise.
@@ -28,13 +26,16 @@
 - The variants that are folded are case, Latin accents, hyphens, possessives, plurals, -ed and -ing.
   -ly, -er and irregular verbs aren't.
 - A term is shown in lower case, in the spelling that the most reviews use. A tie goes to the shorter.
-- Filler words, numbers and single ASCII letters aren't terms by themselves.
+- Filler words, negations, numbers and single ASCII letters aren't terms by themselves.
 - A phrase has two to four words, and doesn't cross punctuation or a line break. The reviews that use
   it, less one, have to be at least a third of the average for its words. Words that any reviewer
   hyphenated are a phrase too.
 - Of two phrases that overlap, the longer wins, then the more used, and then the earlier.
-- A negation joins the term just after it, even past "a" or "very", and all negations of a term are
-  one term. It reaches no further, so "I don't think it's good" still counts for "good".
+- The negations are "not", "no", "never", "cannot", "neither", "nor", "hardly" and any word that ends
+  in "n't". Each joins one term, and never crosses punctuation or a line break.
+- On the way to its term, a negation passes any number of these, in any order: a, all, an, any, as,
+  at, even, feel, much, my, particularly, quite, really, seem, so, that, the, too, very, and a pair of
+  "find" or "found" followed by "it", "this" or "them". Any other word stops it, even "felt" or "seems".
 - `--ignore` drops a term and its variants, but not the longer phrases that have it.
 - The type shrinks until every term fits, or else takes the size that shows the most, weighted by
   reviews. A term that would be smaller than 12 pixels is listed as not fitting. That isn't an error.

@@ -23,6 +23,10 @@ for a wrong option or an unreadable file, and 3 if the output can't be written.
 ## How to read the poster
 - **Terms** are words and phrases. "Bored" and "boring" are one term, "slow burn" isn't also counted
   as "slow", and "not funny" isn't counted as "funny". By default, a term needs two reviews.
+- **Negations.** "Not funny", "hardly funny" and "didn't find it funny" are one term, for `--ignore`
+  too, shown in the wording that the most reviews use. But a negation joins only one term, and reaches
+  it only past a few small words, which NOTES.md lists. So "I don't think it's good" still counts for
+  "good", and "not funny or moving" for "moving". **Look over the `--table` before you print.**
 - **Size.** A letter's area is in proportion to the number of reviews that use the term.
 - **Position** compares the shares of each group's reviews that use the term. To temper small counts,
   both shares are first raised by the weight of one review from each group. So with groups of equal
@@ -45,6 +49,8 @@ for a wrong option or an unreadable file, and 3 if the output can't be written.
 ## What's only tested
 - Reading the CSV, splitting words, folding variants, choosing phrases, and passing those on to be
   counted.
+- Which term a negation reaches, and that all its wordings are one term. The tests draw reviews from
+  every negation and every word that it passes.
 - That the packer finds room where there is some.
 - That the SVG and the list show what the layout decided. test/large.py checks both against its own
   counts, for 10,000 reviews.

@@ -10,7 +10,7 @@ pub type Role =
 
 const openers = word_set("nothing too well one two three four five six seven eight nine ten")
 const links = word_set("a an and at by for in it me my of on the to")
-const negations = word_set("cannot never no not")
+const negations = word_set("cannot hardly neither never no nor not")
 const closers = word_set("away down off out over up")
 
 const fillers = word_set("""
@@ -20,16 +20,19 @@ const fillers = word_set("""
   each either else enough especially even ever every everyone everything feel feels felt few find
   finds found from further get gets getting go goes going gone got had has have having he her here
   hers herself him himself his how however i if indeed instead into is its itself just least less
-  let lot lots made make makes making many may maybe might mine more most much must myself neither
-  nobody none nor now often once only onto or other others our ours own particularly perhaps quite
-  rather really said same say says seem seemed seems shall she should simply since so some someone
+  let lot lots made make makes making many may maybe might mine more most much must myself nobody
+  none now often once only onto or other others our ours own particularly perhaps quite rather
+  really said same say says seem seemed seems shall she should simply since so some someone
   something sometimes still such than that their theirs them themselves then there these they thing
   things this those though through throughout till toward towards under until upon us very was way
   we went were what when where whether which while who whom whose why will with within without would
   yet you your yours yourself
   """)
 
-const softeners = word_set("a all an at even much particularly quite really so that too very")
+const softeners = word_set("""
+  a all an any as at even feel much my particularly quite really seem so that the too very
+  """)
+
 const contractions = ["'s", "'d", "'m", "'ll", "'re", "'ve"]
 
 fn word_set(list: Str) -> Set<Text> {
@@ -44,12 +47,18 @@ pub fn role(spelling: Str) -> Role {
   if closers.has(spelling) { return :closer }
   if negations.has(spelling) or spelling.ends_with("n't") { return :negation }
   word = without_contraction(spelling)
-  is_common = fillers.has(word) or openers.has(word) or links.has(word) or word.size == 1
-  if is_common { :filler } else { :content }
+  is_common = fillers.has(word) or openers.has(word) or links.has(word) or negations.has(word)
+  if is_common or word.size == 1 { :filler } else { :content }
 }
 
 // A negation reaches past these, as in "not a very good". It doesn't reach past "only" or "just".
 pub fn passes_negation(spelling: Str) -> Bool { softeners.has(spelling) }
+
+// It also reaches past these pairs, as in "didn't find it funny", but past neither word alone.
+pub table pair_passes_negation(first: Str, second: Str) -> Bool {
+  "find" or "found" | "it" or "this" or "them" => true
+  _                 | _                        => false
+}
 
 fn without_contraction(spelling: Str) -> Str {
   for ending in contractions {

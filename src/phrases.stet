@@ -118,12 +118,31 @@ fn Usage.phrase_ends(self, clause: [Word]) -> List<Int> {
 fn attach_negations(clause: [Word], edit ends: [Int]) {
   for start, word in clause {
     if word.role != :negation or ends[start] > start + 1 { continue }
-    var next = start + 1
-    while next < clause.size and not has_content(clause[next..ends[next]]) {
-      if not english.passes_negation(clause[next].spelling) { break }
-      next += 1
-    }
 
-    if next < clause.size and has_content(clause[next..ends[next]]) { ends[start] = ends[next] }
+    // The term may be a phrase that starts with a word that's passed, as "too long" does.
+    for next in start + 1..=min(reach(clause, start), clause.size - 1) {
+      if has_content(clause[next..ends[next]]) {
+        ends[start] = ends[next]
+        break
+      }
+    }
   }
+}
+
+// Returns the position of the first word that the negation at `start` doesn't pass, or the clause's
+// size if it passes them all.
+fn reach(clause: [Word], start: Int) -> Int {
+  var at = start + 1
+  while clause.get(at) is some(word) {
+    if english.passes_negation(word.spelling) {
+      at += 1
+    } else if clause.get(at + 1) is some(next)
+        and english.pair_passes_negation(word.spelling, next.spelling) {
+      at += 2
+    } else {
+      break
+    }
+  }
+
+  at
 }

@@ -213,7 +213,7 @@ test "ignoring one negation of a term drops them all" (said: Denial, ignored: De
 }
 
 test "a negation is no term by itself" (denial: Denial) {
-  expect counted([denial.text()], ["{each(Negation.all).text}'s"]) == ""
+  expect counted([denial.text()], ["Neither's. Nor's. Hardly's. Not's."]) == ""
 }
 
 test "anything else stops a negation" (denial: Denial, rest: [Passed]) {
