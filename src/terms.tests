@@ -70,6 +70,13 @@ test "a negated term isn't a vote for the term" {
   expect counted(["Not a page-turner"], ["."]) == "not a page-turner 1:0"
 }
 
+test "a negated phrase keeps its first word" {
+  expect counted(["Well-written"], ["Not well written. Not well-written."])
+    == "not well written 0:1, well-written 1:0"
+  expect counted(["Five-star. One-star"], ["Not five stars", "Not one star"])
+    == "five-star 1:0, not five stars 0:1, not one star 0:1, one-star 1:0"
+}
+
 test "a negation stops at punctuation and at other words" {
   expect counted([each("No, funny", "Not only funny", "Funny it is not")], ["."]) == "funny 1:0"
 }
