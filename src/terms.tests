@@ -175,10 +175,16 @@ fn Denial.text(self) -> Text {
 }
 
 // Another reviewer writes each of these with hyphens, which makes it a phrase.
-table Subject | text: Str {
-  funny       | "funny"
-  page_turner | "page turner"
-  cup_of_tea  | "cup of tea"
+table Subject  | text: Str {
+  funny        | "funny"
+  page_turner  | "page turner"
+  cup_of_tea   | "cup of tea"
+  written      | "written"
+  well_written | "well written"
+  one_star     | "one star"
+  five_stars   | "five stars"
+  up_to_date   | "up to date"
+  found_family | "found family"
 }
 
 fn Subject.hyphenated(self) -> Text { @text.replace(" ", "-") }
@@ -217,6 +223,14 @@ test "ignoring one negation of a term drops them all" (said: Denial, ignored: De
   terms = count([subject.hyphenated()], ["{said.text()} {subject.text}"])
   kept = select(terms, 1, ["{ignored.text()} {subject.text}"])
   expect kept.map(term => (term.label, term.right)) == [(subject.hyphenated(), 0)]
+}
+
+test "ignoring a negated term drops no other term" (said: Denial, ignored: Denial) {
+  subject = each(Subject.all)
+  terms = count([subject.hyphenated()], ["{said.text()} {subject.text}"])
+  others =
+    Subject.all.filter(other => other != subject).map(other => "{ignored.text()} {other.text}")
+  expect select(terms, 1, others) == terms
 }
 
 test "a negation is no term by itself" (denial: Denial) {
