@@ -36,8 +36,7 @@ pub data Span { start: Int, end: Int } where start < end
 // All the ways of negating a term share a key, so "wasn't very funny" is a variant of "not funny".
 pub fn key_of(run: [Word]) -> Text {
   if run[0].role != :negation { return joined_keys(run) }
-  negated = run.find_where(word => word.role == :content) else run.size
-  "not {joined_keys(run[negated..])}"
+  "not {joined_keys(run[reach(run, 0)..])}"
 }
 
 fn joined_keys(run: [Word]) -> Text { run.map(word => word.key).join(" ") }
