@@ -77,6 +77,17 @@ test "a negated phrase keeps its first word" {
     == "five-star 1:0, not five stars 0:1, not one star 0:1, one-star 1:0"
 }
 
+test "one reviewer's hyphens don't take a negation from another's term" {
+  expect counted(["Forget-me-not"], ["Forget me not funny"])
+    == "forget 0:1, forget-me-not 1:0, not funny 0:1"
+  expect counted(["Not-funny-at-all"], ["Not funny. Not funny at all."])
+    == "not funny 0:1, not-funny-at-all 1:0"
+}
+
+test "a phrase keeps a negation that reaches no term" {
+  expect counted(["Forget-me-not"], ["The forget me not was blue"]) == "forget me not 1:1, blue 0:1"
+}
+
 test "a negation stops at punctuation and at other words" {
   expect counted([each("No, funny", "Not only funny", "Funny it is not")], ["."]) == "funny 1:0"
 }
