@@ -253,3 +253,15 @@ test "anything else stops a negation" (denial: Denial, rest: [Passed]) {
   after = rest.map(word => word.text).join(" ")
   expect counted(["{denial.text()} {stop} {after} funny"], ["."]) == "funny 1:0"
 }
+
+test "a negation keeps its term, whatever is hyphenated around it" (denial: Denial) {
+  subject = each(Subject.all)
+  negated = "{denial.text()} {subject.text}"
+  review = "slow but {negated} at all"
+
+  // The negation is the third word, so every one of these runs has it.
+  run = review.words().list()[each(0..=2)..].first_items(each(3, 4))
+  terms = count([subject.hyphenated(), run.join("-")], [review])
+  expect Set.of(terms.filter(term => term.right > 0).map(term => term.label))
+    == Set.of(["slow", negated])
+}
