@@ -1,7 +1,10 @@
 # Notes
 
 ## Open questions about the spec
-None.
+- **Is there a negation inside a hyphenated word?** It's taken that there isn't, and that a negation
+  doesn't pass part of one. So "never-ending" and "not-so-funny" are terms of their own, apart from
+  "never ending" and "not so funny", and "not feel-good" is apart from "didn't feel good". Only
+  "not-funny", with "not" right before the term, is folded with "not funny".
 
 ## Rules that must always hold
 1. A review counts once for a term, however often it repeats it.
@@ -29,7 +32,7 @@ None.
 - Filler words, negations, numbers and single ASCII letters aren't terms by themselves.
 - A phrase has two to four words, and doesn't cross punctuation or a line break. The reviews that use
   it, less one, have to be at least a third of the average for its words. Words that any reviewer
-  hyphenated are a phrase too.
+  hyphenated are a phrase too, except where that would take a negation from a term that it reaches.
 - Of two phrases that overlap, the longer wins, then the more used, and then the earlier.
 - The negations are "not", "no", "never", "cannot", "neither", "nor", "hardly" and any word that ends
   in "n't". Each joins one term, and never crosses punctuation or a line break.

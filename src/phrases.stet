@@ -95,8 +95,9 @@ pub fn Usage.cut(self, clause: [Word]) -> List<Span> {
 // Returns where the piece that starts at each word ends. Of two phrases that overlap, the longer
 // wins, then the more used, and then the earlier.
 fn Usage.phrase_ends(self, clause: [Word]) -> List<Int> {
-  found = runs(clause)
-    .filter(span => @is_phrase(clause[span.start..span.end]))
+  candidates = runs(clause).filter(span => @is_phrase(clause[span.start..span.end]))
+  found = candidates
+    .filter(span => not takes_negation(clause, span, candidates))
     .sorted_by(
       span => (span.start - span.end, -@tally.count(joined_keys(clause[span.start..span.end])))
     )
@@ -112,11 +113,24 @@ fn Usage.phrase_ends(self, clause: [Word]) -> List<Int> {
   ends
 }
 
+// Words that somebody hyphenated may include a negation, as "slow-but-not" does. They aren't a
+// phrase where that negation reaches a term, which may be a word or one of the `candidates`.
+fn takes_negation(clause: [Word], span: Span, candidates: [Span]) -> Bool {
+  for at in span.start..span.end {
+    if clause[at].role != :negation { continue }
+    reached = reach(clause, at)
+    if clause.get(reached)?.role == :content { return true }
+    if candidates.any(other => at < other.start <= reached) { return true }
+  }
+
+  false
+}
+
 // Extends each negation over the term that follows it, however few reviews do the same. Otherwise
 // "not funny" would count as a vote for "funny".
 fn attach_negations(clause: [Word], edit ends: [Int]) {
   for start, word in clause {
-    if word.role != :negation or ends[start] > start + 1 { continue }
+    if word.role != :negation { continue }
 
     // The term may be a phrase that starts with a word that's passed, as "too long" does.
     for next in start + 1..=min(reach(clause, start), clause.size - 1) {
