@@ -57,6 +57,11 @@ for a wrong option or an unreadable file, and 3 if the output can't be written.
 - The sizes of the letters. They're those of bold Helvetica, and are estimates outside the Latin
   alphabet. The SVG holds each term to its measured width in any font, but not to its height.
 
-Each run checks that `--out` isn't the file of reviews before it saves.
+## What's checked on each run
+Before it saves, a run checks that `--out` isn't the file of reviews. If they came through a pipe, it
+checks that `--out` doesn't have their columns. It's proved that no file is changed unless that check
+has passed, and the check itself is tested. It can't see two cases:
+- The shell writes over the reviews, as in `diffcloud r.csv > r.csv`.
+- The piped file gets its columns only on the way, as in `xlsx2csv r.xlsx | diffcloud -o r.xlsx`.
 
 100,000 reviews of 30 words take about 9 seconds and 1.1 GB of memory.

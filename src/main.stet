@@ -9,6 +9,10 @@ import ./report
 import ./reviews
 import ./terms
 
+// The program changes no file but by one save, and only once that's known to spare the reviews.
+claim never uses files except [files.read, io.save_or_print]
+claim before io.save_or_print(_, _) { last overwrite_risk returned none }
+
 type Positive = Int where it >= 1, "has to be at least 1"
 
 // Draws a word cloud of what two groups of readers said, from a CSV file of their reviews.
@@ -37,6 +41,15 @@ Options is cli.Cli {
   review_column as "--review-column NAME"
 }
 
+fn Options.selection(self) -> reviews.Selection {
+  reviews.Selection {
+    group_column: @group_column,
+    review_column: @review_column,
+    left: @left,
+    right: @right,
+  }
+}
+
 // The ways that a run can fail. Each one holds the message for the user.
 type Failure = bad_reviews(Text) | bad_option(Text) | read_failed(Text) | write_failed(Text)
 
@@ -54,14 +67,7 @@ fn read_input(file: cli.File?) -> Input {
 
 fn parse_groups(input: Input, options: Options) -> reviews.Groups {
   text = input.bytes.utf8() else fail Failure.bad_reviews("the reviews aren't UTF-8 text")
-  selection = reviews.Selection {
-    group_column: options.group_column,
-    review_column: options.review_column,
-    left: options.left,
-    right: options.right,
-  }
-
-  reviews.parse(text, selection) catch e {
+  reviews.parse(text, options.selection()) catch e {
     fail Failure.bad_reviews(match e {
       reviews.Problem(problem) => problem.message()
       csv.ParseError(error) => "{error}"
@@ -69,20 +75,25 @@ fn parse_groups(input: Input, options: Options) -> reviews.Groups {
   }
 }
 
-fn overwrites(out: cli.File?, input: Input) -> Bool {
-  out is some(file)
-    and input.source is some(source)
-    and io.stat(file.path()) is some(existing)
-    and existing.is_same_file(source)
+// Says why saving to `--out` could lose the reviews, or returns none if it's safe.
+fn overwrite_risk(options: Options, input: Input) -> Text? {
+  out = try options.out
+  existing = try io.stat(out.path())
+  if input.source is some(source) {
+    if existing.is_same_file(source) { return "--out is the file of reviews" }
+    if source.kind == :file { return none }
+  }
+
+  // A pipe doesn't say which file fed it, so it could be any file that has the reviews' columns.
+  if existing.kind != :file { return none }
+  if not reviews.has_columns(io.read(out.path()).utf8_lossy(), options.selection()) { return none }
+  "--out is a file of reviews, and may be the one that was piped in"
 }
 
-fn write(out: cli.File?, output: Str, input: Input) {
-  // Nothing is saved until the output is known not to be the file of reviews.
-  claim before io.save_or_print(_, _) { overwrites returned false }
-
+fn write(options: Options, output: Str, input: Input) {
   {
-    if overwrites(out, input) { fail Failure.bad_option("--out is the file of reviews") }
-    io.save_or_print(out?.path(), add => add(output))
+    if overwrite_risk(options, input) is some(risk) { fail Failure.bad_option(risk) }
+    io.save_or_print(options.out?.path(), add => add(output))
   } catch io.Error(e) {
     fail Failure.write_failed("{e}")
   }
@@ -98,7 +109,7 @@ fn run(options: Options) {
   counted = terms.count(groups.left.reviews, groups.right.reviews)
   used = terms.select(counted, options.min_reviews, options.ignore)
   if options.table {
-    return write(options.out, report.term_table(groups, used), input)
+    return write(options, report.term_table(groups, used), input)
   }
 
   if used.is_empty() {
@@ -107,7 +118,7 @@ fn run(options: Options) {
 
   page = poster.Page { width: options.width, height: options.height }
   cloud = layout.lay_out(used, page.cloud_area(), page.largest_size())
-  write(options.out, poster.draw(cloud, groups, options.title, page), input)
+  write(options, poster.draw(cloud, groups, options.title, page), input)
   io.print_error(report.summary(cloud, groups))
 }
 

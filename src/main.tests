@@ -1,5 +1,5 @@
 // These tests run the real main on a simulated machine.
-import server/scenarios { CommandResult, check_all_or_nothing, read_file, run_command }
+import server/scenarios { CommandResult, check_all_or_nothing, read_file, run_command, write_file }
 
 const few_reviews = """
   group,review
@@ -253,6 +253,43 @@ test "the reviews aren't overwritten" with scenarios {
   with_tool(() => {
     expect run_command("in.csv -o ./in.csv") == refusal(2, "--out is the file of reviews")
     expect read_file("in.csv") == few_reviews
+  })
+}
+
+test "reviews that are piped in aren't overwritten, even if only some came through" with scenarios {
+  piped = each(few_reviews, few_reviews.lines()[..5].join("\n"))
+  with_tool(() => {
+    expect run_command(each("-o in.csv", "-o in.csv --table"), input: piped)
+      == refusal(2, "--out is a file of reviews, and may be the one that was piped in")
+    expect read_file("in.csv") == few_reviews
+  })
+}
+
+test "a piped file is known by the columns that were asked for, in any case" with scenarios {
+  input = "Stars;Text\n1;Dull\n1;Dull\n5;Warm\n"
+  with_tool(() => {
+    write_file("stars.csv", input)
+    result = run_command("--group-column stars --review-column text -o stars.csv", input: input)
+    expect result.exit_code == 2 and read_file("stars.csv") == input
+  })
+}
+
+test "piped reviews may replace a file that has no reviews" with scenarios {
+  with_tool(() => {
+    poster = run_command("in.csv").stdout
+    for old_contents in [poster, few_reviews_table, "", "group,total\na,1\n", "\"unclosed"] {
+      write_file("out.svg", old_contents)
+      expect run_command("-o out.svg", input: few_reviews).exit_code == 0
+      expect read_file("out.svg") == poster
+    }
+  })
+}
+
+test "a file of other reviews is replaced, if the input is known to be elsewhere" with scenarios {
+  with_tool(() => {
+    write_file("copy.csv", few_reviews)
+    expect run_command("in.csv --table -o copy.csv") == CommandResult {}
+    expect read_file("copy.csv") == few_reviews_table
   })
 }
 

@@ -22,6 +22,18 @@ for arguments in 'in.csv -o link.svg' '-o in.csv'; do
   cmp in.csv kept.csv
 done
 
+# Nor when they come through a pipe, whether it's standard input or is named as the file.
+for arguments in '-o in.csv' '-o link.svg' '/dev/stdin -o in.csv'; do
+  code=0
+  cat in.csv | "$PROGRAM" $arguments 2> err || code=$?
+  test "$code" = 2
+  grep -q 'may be the one that was piped in' err
+  cmp in.csv kept.csv
+done
+
+# An output that's a pipe isn't read, since that would wait forever.
+cat in.csv | "$PROGRAM" -o /dev/stdout | cmp - out
+
 echo old > poster.svg
 "$PROGRAM" -o poster.svg < in.csv
 cmp out poster.svg
