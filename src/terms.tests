@@ -92,6 +92,17 @@ test "a negation stops at punctuation and at other words" {
   expect counted([each("No, funny", "Not only funny", "Funny it is not")], ["."]) == "funny 1:0"
 }
 
+test "neither a negation nor a phrase crosses any kind of line break" {
+  end = each("\n", "\r\n", "\r", "\u{b}", "\u{c}", "\u{85}", "\u{2028}", "\u{2029}")
+  expect counted(["No{end}Funny"], ["."]) == "funny 1:0"
+  expect counted(["Slow-burn"], ["Slow{end}burn"]) == "burn 0:1, slow 0:1, slow-burn 1:0"
+}
+
+test "a negation crosses any kind of space" {
+  space = each(" ", "  ", "\t", "\u{a0}", "\u{2009}", "\u{3000}")
+  expect counted(["Not{space}funny"], ["."]) == "not funny 1:0"
+}
+
 test "ignoring a word drops its variants, but not a phrase that has it" {
   terms = count(["Books. Book club. Plot twist", "Not funny"], ["Book club. Plot twist. Sea"])
   kept = select(terms, 1, ["BOOK", "plot-twists", "isn't funny", "?"])

@@ -59,7 +59,10 @@ fn continues_word(chars: [Char], at: Int) -> Bool {
 fn is_letter_or_digit(c: Char) -> Bool { unicode.is_letter(c) or unicode.is_digit(c) }
 
 // A line break counts, since it often stands in for a full stop in a short review.
-fn ends_clause(c: Char) -> Bool { c == '\n' or not c.is_space() }
+fn ends_clause(c: Char) -> Bool { is_line_break(c) or not c.is_space() }
+
+// Text that's pasted from a word processor or an old spreadsheet has other breaks than a line feed.
+fn is_line_break(c: Char) -> Bool { c is '\n'..='\r' | '\u{85}' | '\u{2028}' | '\u{2029}' }
 
 fn word_of(chars: [Char]) -> Word {
   var spelling = ""
