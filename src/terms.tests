@@ -88,6 +88,11 @@ test "a phrase keeps a negation that reaches no term" {
   expect counted(["Forget-me-not"], ["The forget me not was blue"]) == "forget me not 1:1, blue 0:1"
 }
 
+test "a word that only stems like \"not\" isn't folded with a negated term" {
+  expect counted(["Notting Hill", "Notting Hill"], ["Not a hill"])
+    == "notting hill 2:0, not a hill 0:1"
+}
+
 test "a negation stops at punctuation and at other words" {
   expect counted([each("No, funny", "Not only funny", "Funny it is not")], ["."]) == "funny 1:0"
 }

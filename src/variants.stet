@@ -33,7 +33,7 @@ fn stem(word: Str) -> Text {
 table is_own_stem(word: Str) -> Bool {
   "news" or "series" or "species" or "bias" or "alias" or "atlas" or "canvas" or "lens" => true
   "finale" or "heroine" or "humane" or "locale" or "morale" or "rationale" or "suite" => true
-  "evening" or "herring" or "earring" or "wicked" or "rugged" or "setting" => true
+  "evening" or "herring" or "earring" or "wicked" or "rugged" or "setting" or "notting" => true
   else => false
 }
 
