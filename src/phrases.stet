@@ -75,6 +75,7 @@ fn Usage.is_phrase(self, run: [Word]) -> Bool {
 pub fn Usage.cut(self, clause: [Word]) -> List<Span> {
   // Each word is in exactly one piece, so one that's in a phrase is in nothing else.
   claim every at in 0..clause.size { result.count(span => span.start <= at < span.end) == 1 }
+  claim every span in result { 0 <= span.start and span.end <= clause.size }
 
   var ends = @phrase_ends(clause)
   attach_negations(clause, edit ends)
@@ -95,6 +96,8 @@ pub fn Usage.cut(self, clause: [Word]) -> List<Span> {
 // Returns where the piece that starts at each word ends. Of two phrases that overlap, the longer
 // wins, then the more used, and then the earlier.
 fn Usage.phrase_ends(self, clause: [Word]) -> List<Int> {
+  claim result.size == clause.size and every end in result { end <= clause.size }
+
   candidates = runs(clause).filter(span => @is_phrase(clause[span.start..span.end]))
   found = candidates
     .filter(span => not takes_negation(clause, span, candidates))
@@ -129,6 +132,9 @@ fn takes_negation(clause: [Word], span: Span, candidates: [Span]) -> Bool {
 // Extends each negation over the term that follows it, however few reviews do the same. Otherwise
 // "not funny" would count as a vote for "funny".
 fn attach_negations(clause: [Word], edit ends: [Int]) {
+  proved require every end in ends { end <= clause.size }
+  claim every end in ends { end <= clause.size }
+
   for start, word in clause {
     if word.role != :negation { continue }
 

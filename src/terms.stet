@@ -1,8 +1,8 @@
 // Finds the terms in two groups' reviews, and counts the reviews that use each.
-import ./lean { Lean, Share }
+import ./lean { Lean, Share, full_lean }
 import ./phrases { Usage }
 import ./tally { Tally }
-import ./words { Clause }
+import ./words { Clause, Word }
 
 pub data Term {
   key: Text,    // What all of its variants share.
@@ -17,30 +17,95 @@ pub fn Term.reviews(self) -> Int { @left + @right }
 // One occurrence of a term in a review.
 data Mention { key: Text, spelling: Text }
 
+spec fn has_key(review: [Mention], key: Str) -> Bool { review.any(mention => mention.key == key) }
+
+// A review counts once, however many of its mentions have the key.
+spec fn reviews_using(reviews: [List<Mention>], key: Str) -> Int {
+  reviews.count(review => has_key(review, key))
+}
+
+// The term leans toward the group with the larger share, and is even only if the shares are equal.
+pub spec fn leans_by_its_counts(term: Term, left_size: Int, right_size: Int) -> Bool {
+  term.lean.sign() == (term.right * left_size - term.left * right_size).sign()
+}
+
+// A term that n reviews use leans by n / (n + 2) at most, rounded up.
+spec fn is_tempered(term: Term) -> Bool {
+  (term.lean.abs() - 1) * (term.left + term.right + 2) < full_lean * (term.left + term.right)
+}
+
+pub spec fn is_most_used_first(terms: [Term]) -> Bool {
+  every i in 0..terms.size {
+    every j in 0..i {
+      terms[j].left + terms[j].right >= terms[i].left + terms[i].right
+    }
+  }
+}
+
 // Returns every term, with the most used first.
 pub fn count(left_reviews: [Text], right_reviews: [Text]) -> List<Term> {
   require not left_reviews.is_empty() and not right_reviews.is_empty()
 
-  reviews = (left_reviews + right_reviews).map(review => words.clauses(review))
-  usage = Usage.of(reviews)
-  mentioned = reviews.map(review => mentions(review, usage))
+  spec said = mentions_by_review(left_reviews, right_reviews)
+
+  // A term's counts are the numbers of each group's reviews that mention it.
+  claim every term in result {
+    term.left == reviews_using(said[..left_reviews.size], term.key)
+      and term.right == reviews_using(said[left_reviews.size..], term.key)
+  }
+
+  // Whatever is mentioned is a term, and only one. Each term is shown as some review words it.
+  claim every review in said {
+    every mention in review { result.any(term => term.key == mention.key) }
+  }
+
+  claim every i in 0..result.size {
+    every j in 0..i { result[j].key != result[i].key }
+  }
+
+  claim every term in result {
+    any review in said { review.has(Mention { key: term.key, spelling: term.label }) }
+  }
+
+  claim every term in result {
+    leans_by_its_counts(term, left_reviews.size, right_reviews.size) and is_tempered(term)
+  }
+
+  claim is_most_used_first(result)
+
+  mentioned = mentions_by_review(left_reviews, right_reviews)
   left = tally_keys(mentioned[..left_reviews.size])
   right = tally_keys(mentioned[left_reviews.size..])
-  terms = labels(mentioned).map((key, label) => term_of(key, label, left, right))
+  terms = labels(mentioned).entry_list().map(entry => term_of(entry.key, entry.value, left, right))
   terms.sorted_by(term => (-term.reviews(), term.label[..]))
 }
 
 // Drops the terms that too few reviews use, and those that are variants of an ignored word or
 // phrase.
 pub fn select(terms: [Term], min_reviews: Int, ignored: [Text]) -> List<Term> {
-  ignored_keys = ignored
-    .map(text => words.clauses(text).flat_map(clause => clause))
-    .filter(run => not run.is_empty())
-    .map(run => phrases.key_of(run))
+  claim every term in result { terms.has(term) and term.reviews() >= min_reviews }
+  claim every term in terms {
+    if term.reviews() >= min_reviews { result.has(term) != keys_of(ignored).has(term.key) }
+  }
+
+  claim if is_most_used_first(terms) { is_most_used_first(result) }
+
+  ignored_keys = keys_of(ignored)
   terms.filter(term => term.reviews() >= min_reviews and not ignored_keys.has(term.key))
 }
 
+fn keys_of(texts: [Text]) -> List<Text> {
+  texts
+    .map(text => words.clauses(text).flat_map(clause => clause))
+    .filter(run => not run.is_empty())
+    .map(run => phrases.key_of(run))
+}
+
 fn term_of(key: Str, label: Str, left: Tally, right: Tally) -> Term {
+  claim result.key == key and result.label == label
+  claim result.left == left.count(key) and result.right == right.count(key)
+  claim leans_by_its_counts(result, left.reviews, right.reviews) and is_tempered(result)
+
   left_share = Share { used: left.count(key), reviews: left.reviews }
   right_share = Share { used: right.count(key), reviews: right.reviews }
   Term {
@@ -52,21 +117,63 @@ fn term_of(key: Str, label: Str, left: Tally, right: Tally) -> Term {
   }
 }
 
+// Returns the mentions in each of the left group's reviews, and then in each of the right's.
+fn mentions_by_review(left_reviews: [Text], right_reviews: [Text]) -> List<List<Mention>> {
+  spec parsed = clauses_by_review(left_reviews, right_reviews)
+  claim result.size == parsed.size
+  claim every at, review in parsed { result[at] == mentions(review, Usage.of(parsed)) }
+
+  reviews = clauses_by_review(left_reviews, right_reviews)
+  usage = Usage.of(reviews)
+  reviews.map(review => mentions(review, usage))
+}
+
+fn clauses_by_review(left_reviews: [Text], right_reviews: [Text]) -> List<List<Clause>> {
+  claim result.size == left_reviews.size + right_reviews.size
+  claim every at, review in left_reviews { result[at] == words.clauses(review) }
+  claim every at, review in right_reviews {
+    result[left_reviews.size + at] == words.clauses(review)
+  }
+
+  (left_reviews + right_reviews).map(review => words.clauses(review))
+}
+
 fn mentions(review: [Clause], usage: Usage) -> List<Mention> {
+  // Only a whole piece is a mention, so a word inside a phrase or a negated term isn't one.
+  claim every mention in result {
+    any clause in review {
+      any span in usage.cut(clause) { mention_of(clause[span.start..span.end]) == mention }
+    }
+  }
+
+  claim every clause in review {
+    every span in usage.cut(clause) {
+      if mention_of(clause[span.start..span.end]) is some(mention) { result.has(mention) }
+    }
+  }
+
   var found = List<Mention>()
   for clause in review {
     for span in usage.cut(clause) {
-      piece = clause[span.start..span.end]
-      if not phrases.has_content(piece) { continue }
-      spelling = piece.map(word => word.spelling).join(" ")
-      found.push(Mention { key: phrases.key_of(piece), spelling })
+      if mention_of(clause[span.start..span.end]) is some(mention) { found.push(mention) }
     }
   }
 
   found
 }
 
+fn mention_of(piece: [Word]) -> Mention? {
+  claim (result is not none) == any word in piece { word.role == :content }
+  claim if result is some(mention) { mention.key == phrases.key_of(piece) }
+
+  if not phrases.has_content(piece) { return none }
+  Mention { key: phrases.key_of(piece), spelling: piece.map(word => word.spelling).join(" ") }
+}
+
 fn tally_keys(reviews: [List<Mention>]) -> Tally {
+  claim result.reviews == reviews.size
+  claim every key: Text { result.count(key) == reviews_using(reviews, key) }
+
   var tally = Tally()
   for review in reviews { tally.add_review(review.map(mention => mention.key)) }
   tally
@@ -74,6 +181,14 @@ fn tally_keys(reviews: [List<Mention>]) -> Tally {
 
 // Returns the label for each key. A tie goes to the shorter spelling.
 fn labels(reviews: [List<Mention>]) -> Map<Text, Text> {
+  claim every review in reviews {
+    every mention in review { result.has(mention.key) }
+  }
+
+  claim every key, spelling in result {
+    any review in reviews { review.has(Mention { key, spelling }) }
+  }
+
   var spellings = Tally()
   for review in reviews {
     spellings.add_review(review.map(mention => mention.spelling))
