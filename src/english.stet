@@ -42,9 +42,13 @@ fn word_set(list: Str) -> Set<Text> {
 }
 
 pub fn role(spelling: Str) -> Role {
+  // A negation can't pass its own term, or another negation.
+  claim if may_be_passed(spelling) { result is not :content | :negation }
+
   if openers.has(spelling) { return :opener }
   if links.has(spelling) { return :link }
   if closers.has(spelling) { return :closer }
+  if may_be_passed(spelling) { return :filler }
   if negations.has(spelling) or spelling.ends_with("n't") { return :negation }
   word = without_contraction(spelling)
   is_common = fillers.has(word) or openers.has(word) or links.has(word) or negations.has(word)
@@ -55,9 +59,15 @@ pub fn role(spelling: Str) -> Role {
 pub fn passes_negation(spelling: Str) -> Bool { softeners.has(spelling) }
 
 // It also reaches past these pairs, as in "didn't find it funny", but past neither word alone.
-pub table pair_passes_negation(first: Str, second: Str) -> Bool {
-  "find" or "found" | "it" or "this" or "them" => true
-  _                 | _                        => false
+pub fn pair_passes_negation(first: Str, second: Str) -> Bool {
+  starts_pair(first) and ends_pair(second)
+}
+
+fn starts_pair(spelling: Str) -> Bool { spelling is "find" | "found" }
+fn ends_pair(spelling: Str) -> Bool { spelling is "it" | "this" | "them" }
+
+pub fn may_be_passed(spelling: Str) -> Bool {
+  passes_negation(spelling) or starts_pair(spelling) or ends_pair(spelling)
 }
 
 fn without_contraction(spelling: Str) -> Str {

@@ -33,8 +33,33 @@ pub fn Usage.of(reviews: [List<Clause>]) -> Usage {
 // The words of a clause from `start`, up to but not including `end`.
 pub data Span { start: Int, end: Int } where start < end
 
+// A negation passes this word, by itself or as half of a pair such as "find it".
+spec fn is_passed(clause: [Word], at: Int) -> Bool {
+  0 <= at < clause.size
+    and (english.passes_negation(clause[at].spelling)
+      or is_pair(clause, at)
+      or is_pair(clause, at - 1))
+}
+
+spec fn is_pair(clause: [Word], at: Int) -> Bool {
+  0 <= at < clause.size - 1
+    and english.pair_passes_negation(clause[at].spelling, clause[at + 1].spelling)
+}
+
+// The word at `negation` is one, and it passes every word on the way to `target`.
+spec fn reaches(clause: [Word], negation: Int, target: Int) -> Bool {
+  0 <= negation < target < clause.size
+    and clause[negation].role == :negation
+    and every at in negation + 1..target { is_passed(clause, at) }
+}
+
 // All the ways of negating a term share a key, so "wasn't very funny" is a variant of "not funny".
 pub fn key_of(run: [Word]) -> Text {
+  claim if run[0].role != :negation { result == joined_keys(run) }
+  claim every at in 0..run.size {
+    if reaches(run, 0, at) and not is_passed(run, at) { result == "not {joined_keys(run[at..])}" }
+  }
+
   if run[0].role != :negation { return joined_keys(run) }
   "not {joined_keys(run[reach(run, 0)..])}"
 }
@@ -151,8 +176,15 @@ fn attach_negations(clause: [Word], edit ends: [Int]) {
 // Returns the position of the first word that the negation at `start` doesn't pass, or the clause's
 // size if it passes them all.
 fn reach(clause: [Word], start: Int) -> Int {
+  proved require 0 <= start < clause.size and clause[start].role == :negation
+  claim start < result <= clause.size and not is_passed(clause, result)
+  claim every at in start + 1..result { is_passed(clause, at) }
+
   var at = start + 1
   while clause.get(at) is some(word) {
+    invariant start < at <= clause.size and not is_pair(clause, at - 1)
+    invariant every before in start + 1..at { is_passed(clause, before) }
+
     if english.passes_negation(word.spelling) {
       at += 1
     } else if clause.get(at + 1) is some(next)

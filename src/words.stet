@@ -3,11 +3,12 @@ import unicode
 import ./english { Role }
 import ./variants
 
-pub data Word {
-  spelling: Text,  // In lower case, as it would be shown.
-  key: Text,       // The same for all of its variants.
-  role: Role,
+pub type Word {
+  pub readonly spelling: Text,  // In lower case, as it would be shown.
+  pub readonly key: Text,       // The same for all of its variants.
+  pub readonly role: Role,
 }
+  claim if english.may_be_passed(@spelling) { @role is not :content | :negation }
 
 // Words with no punctuation between them.
 pub type Clause = List<Word>
