@@ -3,6 +3,8 @@ import ./english
 import ./tally { Tally }
 import ./words { Clause, Word }
 
+part proofs/phrases
+
 const max_phrase_words = 4
 
 // How all the reviews use words and runs of words, by their keys.
@@ -70,6 +72,8 @@ pub fn has_content(run: [Word]) -> Bool { run.any(word => word.role == :content)
 
 // Returns every run of words that's the right length for a phrase.
 fn runs(clause: [Word]) -> List<Span> {
+  claim every span in result { 0 <= span.start and span.end <= clause.size }
+
   var spans = List<Span>()
   for start in 0..clause.size {
     for end in start + 2..=min(start + max_phrase_words, clause.size) {
@@ -96,18 +100,50 @@ fn Usage.is_phrase(self, run: [Word]) -> Bool {
   3 * (@tally.count(key) - 1) * word_counts.size >= word_counts.sum()
 }
 
+spec fn holds_content(clause: [Word], start: Int, end: Int) -> Bool {
+  any at, word in clause { start <= at < end and word.role == :content }
+}
+
 // Returns the clause's phrases and leftover words, in order.
 pub fn Usage.cut(self, clause: [Word]) -> List<Span> {
   // Each word is in exactly one piece, so one that's in a phrase is in nothing else.
   claim every at in 0..clause.size { result.count(span => span.start <= at < span.end) == 1 }
   claim every span in result { 0 <= span.start and span.end <= clause.size }
 
+  // A word that a negation reaches is in the piece that starts with that negation.
+  claim every span in result {
+    every negation in 0..clause.size {
+      every at in span.start..span.end {
+        if reaches(clause, negation, at) and clause[at].role == :content { span.start == negation }
+      }
+    }
+  }
+
+  // No plain term starts where a negation reaches, not even a phrase such as "well written".
+  claim every span in result {
+    if clause[span.start].role != :negation and holds_content(clause, span.start, span.end) {
+      every negation in 0..span.start { not reaches(clause, negation, span.start) }
+    }
+  }
+
   var ends = @phrase_ends(clause)
+  spec plain = ends
   attach_negations(clause, edit ends)
   var spans = List<Span>(), start = 0
   while start < clause.size {
     invariant every at in 0..clause.size {
       spans.count(span => span.start <= at < span.end) == if at < start { 1 } else { 0 }
+    }
+
+    invariant 0 <= start <= clause.size
+    invariant every piece in spans { 0 <= piece.start < start and piece.end == ends[piece.start] }
+    invariant every negation in 0..clause.size {
+      every target in 0..clause.size {
+        if reaches_term(clause, plain, negation, target) {
+          not (negation < start <= target)
+            and every piece in spans { not (negation < piece.start <= target) }
+        }
+      }
     }
 
     span = Span { start, end: ends[start] }
@@ -118,10 +154,37 @@ pub fn Usage.cut(self, clause: [Word]) -> List<Span> {
   spans
 }
 
+// A word that a negation reaches counts under "not" and the keys from that word on. So it never
+// counts for the plain term, and neither the negation nor the words between make a difference.
+pub proof fn reached_word_is_negated(
+  usage: Usage,
+  clause: [Word],
+  span: Span,
+  negation: Int,
+  at: Int,
+) {
+  require reaches(clause, negation, at) and clause[at].role == :content
+  require usage.cut(clause).has(span) and span.start <= at < span.end
+
+  claim if key_of(clause[span.start..span.end]) returns key {
+    key == "not {joined_keys(clause[at..span.end])}"
+  }
+
+  prove span.start == negation and span.end <= clause.size
+
+  spec piece = clause[span.start..span.end]
+  prove every between in 1..at - negation {
+    is_passed(clause, negation + between) and is_passed(piece, between)
+  }
+
+  prove reaches(piece, 0, at - negation) and not is_passed(piece, at - negation)
+  prove piece[at - negation..] == clause[at..span.end]
+}
+
 // Returns where the piece that starts at each word ends. Of two phrases that overlap, the longer
 // wins, then the more used, and then the earlier.
 fn Usage.phrase_ends(self, clause: [Word]) -> List<Int> {
-  claim result.size == clause.size and every end in result { end <= clause.size }
+  claim are_ends(clause, result) and leaves_negations(clause, result)
 
   candidates = runs(clause).filter(span => @is_phrase(clause[span.start..span.end]))
   found = candidates
@@ -133,9 +196,27 @@ fn Usage.phrase_ends(self, clause: [Word]) -> List<Int> {
   var ends = List.filled_by(clause.size, at => at + 1)
   var is_absorbed = List.filled(clause.size, false)
   for span in found {
+    invariant are_ends(clause, ends)
+    invariant every start, end in ends { end == start + 1 or found.has(Span { start, end }) }
+
     if is_absorbed[span.start..span.end].has(true) { continue }
     for at in span.start..span.end { is_absorbed[at] = true }
     ends[span.start] = span.end
+  }
+
+  // A term is a content word or one of the candidates, so a phrase with its negation was dropped.
+  prove every span in found {
+    candidates.has(span) and spares_negations(clause, span, candidates)
+  }
+
+  prove every negation in 0..clause.size {
+    every target in 0..clause.size {
+      if reaches_term(clause, ends, negation, target) {
+        (clause[target].role == :content
+            or candidates.has(Span { start: target, end: ends[target] }))
+          and every span in found { not (span.start <= negation < span.end) }
+      }
+    }
   }
 
   ends
@@ -144,6 +225,9 @@ fn Usage.phrase_ends(self, clause: [Word]) -> List<Int> {
 // Words that somebody hyphenated may include a negation, as "slow-but-not" does. They aren't a
 // phrase where that negation reaches a term, which may be a word or one of the `candidates`.
 fn takes_negation(clause: [Word], span: Span, candidates: [Span]) -> Bool {
+  proved require 0 <= span.start and span.end <= clause.size
+  claim result or spares_negations(clause, span, candidates)
+
   for at in span.start..span.end {
     if clause[at].role != :negation { continue }
     reached = reach(clause, at)
@@ -157,10 +241,31 @@ fn takes_negation(clause: [Word], span: Span, candidates: [Span]) -> Bool {
 // Extends each negation over the term that follows it, however few reviews do the same. Otherwise
 // "not funny" would count as a vote for "funny".
 fn attach_negations(clause: [Word], edit ends: [Int]) {
-  proved require every end in ends { end <= clause.size }
-  claim every end in ends { end <= clause.size }
+  proved require are_ends(clause, ends) and leaves_negations(clause, ends)
+  claim are_ends(clause, ends)
+  claim every at, word in clause { word.role == :negation or ends[at] == (old ends)[at] }
+  claim every negation in 0..clause.size {
+    every target in 0..clause.size {
+      if reaches_term(clause, old ends, negation, target) {
+        is_free(ends, negation) and target < ends[negation]
+      }
+    }
+  }
 
   for start, word in clause {
+    invariant are_ends(clause, ends)
+    invariant every at, other in clause {
+      (at < start and other.role == :negation) or ends[at] == (old ends)[at]
+    }
+
+    invariant every negation in 0..clause.size {
+      every target in 0..clause.size {
+        if reaches_term(clause, old ends, negation, target) {
+          is_free(ends, negation) and (negation >= start or target < ends[negation])
+        }
+      }
+    }
+
     if word.role != :negation { continue }
 
     // The term may be a phrase that starts with a word that's passed, as "too long" does.
