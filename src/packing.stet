@@ -45,6 +45,33 @@ pub spec fn is_faithful(spot: Spot, shape: Shape, area: Area) -> Bool {
     and max(spot.half_width - spot.x.abs(), 0) <= max(shape.half_width - shape.x.abs(), 0)
 }
 
+// At every height where the shape would be inside the area, one of the `earlier` spots is in its
+// way.
+pub spec fn has_no_room(shape: Shape, earlier: [Spot?], area: Area) -> Bool {
+  shape.x.abs() + shape.half_width > area.half_width
+    or every top in -area.half_height..=area.half_height - shape.height {
+      any spot in earlier {
+        spot is some(other) and is_in_way(other, shape, shape.x, top)
+      }
+    }
+}
+
+spec fn is_in_way(other: Spot, shape: Shape, x: Int, top: Int) -> Bool {
+  (other.x - x).abs() < other.half_width + shape.half_width
+    and other.top < top + shape.height
+    and top < other.top + other.height
+}
+
+spec fn is_column_full(shape: Shape, x: Int, taken: [Spot], area: Area) -> Bool {
+  every top in -area.half_height..=area.half_height - shape.height {
+    any other in taken { is_in_way(other, shape, x, top) }
+  }
+}
+
+spec fn is_misfit(shape: Shape, taken: [Spot], area: Area) -> Bool {
+  shape.x.abs() + shape.half_width > area.half_width or is_column_full(shape, shape.x, taken, area)
+}
+
 // Places the shapes in order, and returns a spot for each, or none if it didn't fit.
 pub fn pack(shapes: [Shape], area: Area) -> List<Spot?> {
   claim result.size == shapes.size
@@ -58,11 +85,22 @@ pub fn pack(shapes: [Shape], area: Area) -> List<Spot?> {
     }
   }
 
+  // A shape is left out only if those before it have left no room where it belongs.
+  claim every i in 0..result.size {
+    if result[i] is none { has_no_room(shapes[i], result[..i], area) }
+  }
+
   var spots = List<Spot?>(), taken = List<Spot>()
   var misfits = List<Shape>()
   for shape in shapes {
     invariant every earlier in spots {
       if earlier is some(spot) { taken.has(spot) }
+    }
+
+    invariant every spot in taken { spots.has(some(spot)) }
+    invariant every misfit in misfits { is_misfit(misfit, taken, area) }
+    invariant every i in 0..spots.size {
+      if spots[i] is none { has_no_room(shapes[i], spots[..i], area) }
     }
 
     // The area only fills up, so there's no use in searching again for as much room or more.
@@ -90,10 +128,16 @@ fn best_spot(shape: Shape, taken: [Spot], area: Area) -> Spot? {
       and every other in taken { are_apart(spot, other) }
   }
 
+  claim if result is none { is_misfit(shape, taken, area) }
+
   var best: Spot? = none
   for drift in 0..=area.max_drift by drift_step {
+    invariant drift == 0 or best is not none or is_misfit(shape, taken, area)
+
     if best is some(spot) and cost(spot, shape) <= (drift * drift_cost).pow(2) { break }
-    for x in [shape.x + drift, shape.x - drift] {
+    for tried, x in [shape.x + drift, shape.x - drift] {
+      invariant (drift == 0 and tried == 0) or best is not none or is_misfit(shape, taken, area)
+
       if not keeps_side(shape, x) or x.abs() + shape.half_width > area.half_width { continue }
       found = spot_in_column(shape, x, taken, area) else continue
       if best is some(spot) and cost(spot, shape) <= cost(found, shape) { continue }
@@ -124,6 +168,8 @@ fn spot_in_column(shape: Shape, x: Int, taken: [Spot], area: Area) -> Spot? {
       and every other in taken { are_apart(spot, other) }
   }
 
+  claim if result is none { is_column_full(shape, x, taken, area) }
+
   start = Spot { x, half_width: shape.half_width, top: -(shape.height / 2), height: shape.height }
   column = taken.filter(other => other.left() < start.right() and start.left() < other.right())
   above = slide(start, :up, column, area)
@@ -137,6 +183,14 @@ fn spot_in_column(shape: Shape, x: Int, taken: [Spot], area: Area) -> Spot? {
 
 type Direction = up | down
 
+spec fn is_toward(direction: Direction, from: Int, to: Int) -> Bool {
+  if direction == :up { to <= from } else { to >= from }
+}
+
+spec fn is_level_with_any(column: [Spot], top: Int, height: Int) -> Bool {
+  any other in column { other.top < top + height and top < other.top + other.height }
+}
+
 // Moves the spot past whatever is in its way, until it's free or leaves the area.
 fn slide(start: Spot, direction: Direction, column: [Spot], area: Area) -> Spot? {
   claim if result is some(spot) {
@@ -145,8 +199,22 @@ fn slide(start: Spot, direction: Direction, column: [Spot], area: Area) -> Spot?
       and every other in column { are_apart(spot, other) }
   }
 
+  // It passes over no height that's free.
+  claim if result is none and -area.half_height <= start.top <= area.half_height - start.height {
+    every top in -area.half_height..=area.half_height - start.height {
+      if is_toward(direction, start.top, top) { is_level_with_any(column, top, start.height) }
+    }
+  }
+
   var spot = start
   while -area.half_height <= spot.top and spot.bottom() <= area.half_height {
+    invariant spot == Spot { ..start, top: spot.top } and is_toward(direction, start.top, spot.top)
+    invariant every top in -area.half_height..=area.half_height - start.height {
+      if is_toward(direction, start.top, top) and not is_toward(direction, spot.top, top) {
+        is_level_with_any(column, top, start.height)
+      }
+    }
+
     blocker = column.first_where(other => other.top < spot.bottom() and spot.top < other.bottom())
       else return spot
     spot.top = match direction {

@@ -32,17 +32,29 @@ fn pixels(spot: Spot) -> List<(Int, Int)> {
   covered
 }
 
-// The claims allow a packer that gives up, so this tries by brute force to place what was left out.
-test "no pixel is used twice, and what's left out had no room in its column" (
+// Whether a shape may be moved to `x`: it keeps its side, and no more of it is across the line.
+fn may_move(shape: Shape, x: Int) -> Bool {
+  x.sign() == shape.x.sign()
+    and max(shape.half_width - x.abs(), 0) <= max(shape.half_width - shape.x.abs(), 0)
+    and x.abs() + shape.half_width <= small.half_width
+}
+
+// The claims cover only a shape's own column, so this tries by brute force to place what was left
+// out in the columns beside it too.
+test "no pixel is used twice, and what's left out had no room in or beside its column" (
   drawn: [(Across, Length, Length)],
 ) {
   shapes = drawn.map(((x, half_width, height)) => Shape { x, half_width, height })
   var used = Set<(Int, Int)>()
   for at, found in pack(shapes, small) {
-    Shape { x, half_width, height } = shapes[at]
     if found is some(spot) {
       for pixel in pixels(spot) { expect used.add(pixel) }
-    } else if x.abs() + half_width <= small.half_width {
+      continue
+    }
+
+    Shape { x: home, half_width, height } = shapes[at]
+    for x in home - small.max_drift..=home + small.max_drift by 4 {
+      if not may_move(shapes[at], x) { continue }
       for top in -small.half_height..=small.half_height - height {
         expect pixels(Spot { x, half_width, top, height }).any(pixel => used.has(pixel))
       }
