@@ -1,8 +1,8 @@
 // Gives each term a size and a place.
 import ./lean { Lean, full_lean }
 import ./letters { Extent }
-import ./packing { Area, Shape, Spot, are_apart, is_inside }
-import ./terms { Term }
+import ./packing { Area, Shape, Spot, are_apart, has_no_room, is_faithful, is_inside }
+import ./terms { Term, is_most_used_first }
 
 // Smaller type than this can't be read, so a term that would need it doesn't fit.
 pub const smallest_size = 12
@@ -16,15 +16,32 @@ const shortest_axis = 400
 // The font size of a term that `top_reviews` reviews use, from which all the others follow.
 pub data TypeScale { top_reviews: Int, top_size: Size } where top_reviews > 0
 
-// A letter's area is in proportion to the number of reviews.
+// A letter's area is in proportion to the number of reviews. The size is rounded down.
+spec fn is_true_to_scale(size: Int, reviews: Int, scale: TypeScale) -> Bool {
+  area = scale.top_size * scale.top_size * reviews
+  size * size * scale.top_reviews <= area < (size + 1) * (size + 1) * scale.top_reviews
+}
+
 pub fn TypeScale.size(self, reviews: Size) -> Size {
+  claim is_true_to_scale(result, reviews, self)
+
   (@top_size * @top_size * reviews / @top_reviews).isqrt()
 }
 
-pub proof fn more_reviews_are_never_smaller(scale: TypeScale, fewer: Size, more: Size) {
-  require fewer <= more
+proof fn more_reviews_are_never_smaller(a: Placement, b: Placement, scale: TypeScale) {
+  require is_true_to_scale(a.size, a.term.left + a.term.right, scale)
+  require is_true_to_scale(b.size, b.term.left + b.term.right, scale)
 
-  claim scale.size(fewer) <= scale.size(more)
+  claim if a.term.left + a.term.right <= b.term.left + b.term.right { a.size <= b.size }
+}
+
+// A term that more reviews use is never in smaller type.
+spec fn keeps_order_of_sizes(placements: [Placement]) -> Bool {
+  every a in placements {
+    every b in placements {
+      if a.term.left + a.term.right <= b.term.left + b.term.right { a.size <= b.size }
+    }
+  }
 }
 
 // `reach` is how far the full lean would be from the center line.
@@ -33,6 +50,7 @@ pub data Axis { reach: Int } where reach > 0
 // This rounds away from the center line, so that only an even term is on it.
 pub fn Axis.x(self, lean: Lean) -> Int {
   claim result.sign() == lean.sign()
+  claim 0 <= result.abs() * full_lean - lean.abs() * @reach < full_lean
 
   lean.sign() * (lean.abs() * @reach).ceil_div(full_lean)
 }
@@ -48,6 +66,7 @@ pub data Cloud { scale: TypeScale, axis: Axis, placements: List<Placement> }
 
 pub fn Cloud.unplaced(self) -> List<Term> {
   claim every placement in @placements { placement.spot is not none or result.has(placement.term) }
+  claim result.size == @placements.count(placement => placement.spot is none)
 
   @placements.filter(placement => placement.spot is none).map(placement => placement.term)
 }
@@ -67,26 +86,85 @@ spec fn is_sound(cloud: Cloud, terms: [Term], area: Area) -> Bool {
 }
 
 spec fn is_well_placed(placement: Placement, cloud: Cloud, area: Area) -> Bool {
-  if placement.spot is some(spot) {
-    is_inside(spot, area)
-      and spot.x.sign() == placement.term.lean.sign()
-      and (spot.x - cloud.axis.x(placement.term.lean)).abs() <= area.max_drift
-      and placement.size == cloud.scale.size(placement.term.reviews())
-      and placement.text.width <= 2 * spot.half_width
-      and placement.text.ascent + placement.text.descent <= spot.height
+  is_true_to_scale(placement.size, placement.term.left + placement.term.right, cloud.scale)
+    and placement.text == letters.measure(placement.term.label).at_size(placement.size)
+    and if placement.spot is some(spot) {
+      is_inside(spot, area)
+        and is_faithful(spot, shape_of(placement, cloud.axis), area)
+        and spot.x.sign() == placement.term.lean.sign()
+        and (spot.x - cloud.axis.x(placement.term.lean)).abs() <= area.max_drift
+        and placement.size >= smallest_size
+        and holds_text(spot, placement.text)
+    }
+}
+
+pub spec fn holds_text(spot: Spot, text: Extent) -> Bool {
+  text.width <= 2 * spot.half_width and text.ascent + text.descent <= spot.height
+}
+
+// A term is left out only if it's too small to read, or has no room at its place on the axis.
+spec fn shows_what_fits(cloud: Cloud, area: Area) -> Bool {
+  every i, placement in cloud.placements {
+    if placement.spot is none and placement.size >= smallest_size {
+      has_no_room(
+        shape_of(placement, cloud.axis),
+        cloud.placements[..i].map(other => other.spot),
+        area,
+      )
+    }
+  }
+}
+
+// The axis doesn't carry a term out of the area, unless it's more than half as wide as that.
+spec fn is_within_reach(placement: Placement, axis: Axis, area: Area) -> Bool {
+  if half_width(placement) <= area.half_width / 2 {
+    axis.x(placement.term.lean).abs() + half_width(placement) <= area.half_width
+  }
+}
+
+spec fn has_fair_axis(cloud: Cloud, area: Area) -> Bool {
+  cloud.axis.reach >= area.half_width / 2 and every placement in cloud.placements {
+    if placement.size >= smallest_size { is_within_reach(placement, cloud.axis, area) }
+  }
+}
+
+// The cloud isn't blank, unless its first term is too small to read, or about half as wide as the
+// area, or about as tall.
+spec fn draws_first_term(cloud: Cloud, area: Area) -> Bool {
+  first = cloud.placements.first() else return true
+  if first.size >= smallest_size
+      and first.text.width + first.size + 8 <= area.half_width
+      and first.text.ascent + first.text.descent + first.size <= 2 * area.half_height {
+    first.spot is not none
   }
 }
 
 // Tries smaller and smaller type until every term fits. If that never happens, it returns the cloud
-// that shows the most. The terms have to be in order, with the most used first.
+// that shows the most.
 pub fn lay_out(terms: [Term], area: Area, largest_size: Size) -> Cloud {
   require terms.first() is some(top) and top.reviews() > 0
+  proved require is_most_used_first(terms)
 
-  claim is_sound(result, terms, area)
+  claim is_sound(result, terms, area) and keeps_order_of_sizes(result.placements)
+
+  // Neither a long axis nor small type can serve as an excuse to leave terms out.
+  claim shows_what_fits(result, area) and has_fair_axis(result, area)
+  claim result.scale.top_reviews == terms[0].reviews()
+  claim min(largest_size, smallest_top_size) <= result.scale.top_size <= largest_size
+
+  claim draws_first_term(result, area)
 
   var scale = TypeScale { top_reviews: terms[0].reviews(), top_size: largest_size }
   var best = lay_out_at(scale, terms, area)
   while best.placements.any(placement => placement.spot is none) {
+    invariant is_sound(best, terms, area) and keeps_order_of_sizes(best.placements)
+    invariant shows_what_fits(best, area)
+      and has_fair_axis(best, area)
+      and draws_first_term(best, area)
+    invariant scale.top_reviews == terms[0].reviews() and scale.top_size <= largest_size
+    invariant best.scale.top_reviews == scale.top_reviews
+    invariant min(largest_size, smallest_top_size) <= best.scale.top_size <= largest_size
+
     scale.top_size = scale.top_size * 15 / 16
     if scale.top_size < smallest_top_size { break }
     cloud = lay_out_at(scale, terms, area)
@@ -105,15 +183,42 @@ fn reviews_shown(cloud: Cloud) -> Int {
 }
 
 fn lay_out_at(scale: TypeScale, terms: [Term], area: Area) -> Cloud {
+  proved require is_most_used_first(terms)
+
+  claim result.scale == scale
   claim is_sound(result, terms, area)
+  claim keeps_order_of_sizes(result.placements)
+  claim shows_what_fits(result, area)
+  claim has_fair_axis(result, area)
+  claim draws_first_term(result, area)
 
   sized = terms.map(term => with_size(term, scale))
+  prove every i, placement in sized {
+    placement.term == terms[i]
+      and is_true_to_scale(placement.size, placement.term.left + placement.term.right, scale)
+  }
+
+  prove every a in sized {
+    every b in sized {
+      if a.term.left + a.term.right <= b.term.left + b.term.right { a.size <= b.size }
+    }
+  } by {
+    more_reviews_are_never_smaller(a, b, scale)
+  }
+
   legible = sized[..sized.find_where(placement => placement.size < smallest_size) else sized.size]
+  prove every i, placement in sized { (placement.size >= smallest_size) == (i < legible.size) }
   axis = fit_axis(legible, area)
-  spots = packing.pack(legible.map(placement => shape_of(placement, axis)), area)
+  shapes = legible.map(placement => shape_of(placement, axis))
+  spots = packing.pack(shapes, area)
   placements = List.filled_by(sized.size, at => {
     Placement { ..sized[at], spot: if at < spots.size { spots[at] } else { none } }
   })
+
+  prove every i in 0..spots.size { placements[..i].map(other => other.spot) == spots[..i] }
+  prove if legible.size > 0 {
+    is_within_reach(legible[0], axis, area) and shapes[0] == shape_of(legible[0], axis)
+  }
 
   Cloud { scale, axis, placements }
 }
@@ -129,6 +234,11 @@ fn half_width(placement: Placement) -> Size {
 }
 
 fn shape_of(placement: Placement, axis: Axis) -> Shape {
+  // The other claims judge by this box, so it mustn't be much larger than the letters.
+  claim result.x == axis.x(placement.term.lean)
+  claim 2 * result.half_width <= placement.text.width + placement.size / 2 + 8
+  claim result.height <= placement.text.ascent + placement.text.descent + placement.size / 4 + 4
+
   Shape {
     x: axis.x(placement.term.lean),
     half_width: half_width(placement),
@@ -139,8 +249,18 @@ fn shape_of(placement: Placement, axis: Axis) -> Shape {
 // Stretches the axis as far as leaves each term inside the area. A term that's more than half as
 // wide as the area gets no say, or it would squeeze all the others together.
 fn fit_axis(placements: [Placement], area: Area) -> Axis {
+  claim result.reach >= area.half_width / 2
+  claim every placement in placements { is_within_reach(placement, result, area) }
+
   var reach = area.half_width * full_lean / shortest_axis
-  for placement in placements {
+  for at, placement in placements {
+    invariant reach >= area.half_width / 2
+    invariant every earlier in placements[..at] {
+      if half_width(earlier) <= area.half_width / 2 {
+        reach * earlier.term.lean.abs() <= (area.half_width - half_width(earlier)) * full_lean
+      }
+    }
+
     room = area.half_width - half_width(placement)
     if placement.term.lean != 0 and room >= area.half_width / 2 {
       reach = min(reach, room * full_lean / placement.term.lean.abs())

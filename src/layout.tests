@@ -34,6 +34,20 @@ test "when a column is full, the least used terms are left out" {
   expect unplaced_labels(cloud) == List.filled_by(11, n => "word{19 + n}")
 }
 
+test "if no size fits every term, the one that shows the most reviews is chosen" {
+  // Smaller type makes room for more of the even terms, but loses the rare ones altogether.
+  even = List.filled_by(30, n => term("word{n}", 60 - n, 0))
+  rare = List.filled_by(each(0, 10, 200), n => term("w", 5, 200 + 4 * n))
+  terms = even + rare
+  shown = [100, 93, 87, 81, 75, 70, 65, 60, 56, 52, 48, 45, 42, 39, 36, 33].map(top_size => {
+    cloud = lay_out_at(TypeScale { top_reviews: 60, top_size }, terms, page)
+    cloud.placements.filter(each_term => each_term.spot is not none).sum(drawn => drawn.term.right)
+  })
+
+  left_out = on_page(terms).unplaced().sum(unplaced => unplaced.right)
+  expect left_out > 0 and terms.sum(each_term => each_term.right) - left_out == shown.max()
+}
+
 test "a term that's too wide or too small is left out, and costs the others nothing" {
   long = "ha".repeat(100)
   cloud = on_page([term("warm", 400, 500), term(long, 300, 900), term("rare", 2, -300)])

@@ -90,6 +90,13 @@ pub fn pack(shapes: [Shape], area: Area) -> List<Spot?> {
     if result[i] is none { has_no_room(shapes[i], result[..i], area) }
   }
 
+  // So the first is placed, if the area can hold it.
+  claim if shapes.first() is some(first)
+      and first.x.abs() + first.half_width <= area.half_width
+      and first.height <= 2 * area.half_height {
+    result[0] is not none
+  }
+
   var spots = List<Spot?>(), taken = List<Spot>()
   var misfits = List<Shape>()
   for shape in shapes {
