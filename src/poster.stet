@@ -1,9 +1,9 @@
 // Draws a cloud as an SVG poster, with its headings and scales.
 import markup
-import ./layout { Axis, Cloud, Placement, TypeScale }
+import ./layout { Axis, Cloud, Placement, TypeScale, holds_text }
 import ./lean { Lean }
-import ./letters
-import ./packing { Area }
+import ./letters { Extent }
+import ./packing { Area, Spot, are_apart, is_inside }
 import ./reviews { Group, Groups }
 import ./terms { Term }
 
@@ -30,6 +30,9 @@ const full_color_lean = 450
 const ticks = [(3, 2), (2, 1), (3, 1), (5, 1), (10, 1)]
 
 pub fn Page.cloud_area(self) -> Area {
+  // Packing moves a term by a twelfth of the axis's length at most.
+  claim 12 * result.max_drift <= 2 * result.half_width
+
   half_width = @width / 2 - margin
   half_height = (@height - header_height - @footer_height()) / 2
   Area { half_width, half_height, max_drift: half_width / 6 }
@@ -44,7 +47,43 @@ fn Page.center_x(self) -> Int { @width / 2 }
 fn Page.center_y(self) -> Int { header_height + @cloud_area().half_height }
 fn Page.axis_y(self) -> Int { @height - @footer_height() + 16 }
 
+// Where a term's text goes on the page: `x` is its middle, and `y` is its baseline.
+data Anchor { x: Int, y: Int }
+
+fn Page.anchor(self, spot: Spot, text: Extent) -> Anchor {
+  claim result.x - @center_x() == spot.x
+
+  // The letters stay between the margins, below the headings and above the axis.
+  claim if is_inside(spot, @cloud_area()) and holds_text(spot, text) {
+    2 * margin <= 2 * result.x - text.width
+      and 2 * result.x + text.width <= 2 * (@width - margin)
+      and header_height <= result.y - text.ascent
+      and result.y + text.descent < @axis_y() < @height
+  }
+
+  padding = (spot.height - text.ascent - text.descent) / 2
+  Anchor { x: @center_x() + spot.x, y: @center_y() + spot.top + padding + text.ascent }
+}
+
+// Terms whose boxes are apart in the layout don't overlap on the page.
+pub proof fn letters_stay_apart(page: Page, a: Spot, a_text: Extent, b: Spot, b_text: Extent) {
+  require are_apart(a, b) and holds_text(a, a_text) and holds_text(b, b_text)
+
+  claim if page.anchor(a, a_text) returns first and page.anchor(b, b_text) returns second {
+    2 * (first.x - second.x).abs() >= a_text.width + b_text.width
+      or first.y + a_text.descent <= second.y - b_text.ascent
+      or second.y + b_text.descent <= first.y - a_text.ascent
+  }
+}
+
 pub fn draw(cloud: Cloud, groups: Groups, title: Str, page: Page) -> Text {
+  // The cloud was laid out for this page.
+  proved require every placement in cloud.placements {
+    if placement.spot is some(spot) {
+      is_inside(spot, page.cloud_area()) and holds_text(spot, placement.text)
+    }
+  }
+
   drawn = cloud.placements.filter_map(placement => draw_term(placement, groups, page))
   svg: Html = """
     <svg xmlns="http://www.w3.org/2000/svg" width="{page.width}" height="{page.height}" viewBox="0 0 {page.width} {page.height}" font-family="{letters.font_family}">
@@ -66,8 +105,7 @@ pub fn draw(cloud: Cloud, groups: Groups, title: Str, page: Page) -> Text {
 fn draw_term(placement: Placement, groups: Groups, page: Page) -> Html? {
   spot = try placement.spot
   Placement { term, size, text, .. } = placement
-  x = page.center_x() + spot.x
-  y = page.center_y() + spot.top + (spot.height - text.ascent - text.descent) / 2 + text.ascent
+  Anchor { x, y } = page.anchor(spot, text)
   counts = "{share_text(term.left, groups.left)}, {share_text(term.right, groups.right)}"
   html: Html = """
     <g><title>{counts}</title><text x="{x}" y="{y}" font-size="{size}" text-anchor="middle" textLength="{text.width}" lengthAdjust="spacingAndGlyphs" fill="{color(term.lean)}">{term.label}</text></g>
