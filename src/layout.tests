@@ -55,6 +55,11 @@ test "a term that's too wide or too small is left out, and costs the others noth
   expect cloud.placements[0] == on_page([term("warm", 400, 500)]).placements[0]
 }
 
+test "12 pixels is the smallest type that's drawn" {
+  cloud = on_page([term("plot", 10_000, 0), term("just", 144, 300), term("under", 143, -300)])
+  expect cloud.placements[1].size == 12 and unplaced_labels(cloud) == ["under"]
+}
+
 type Uses = Int where 1 <= it <= 500
 
 test "a term that's drawn is legible, true to scale and near its lean" (

@@ -32,6 +32,26 @@ test "a term stands over the mark for its ratio, in the type that the scale give
   expect not svg.contains("Didn't fit")
 }
 
+test "a term is held to the width of its letters, and has its group's color" {
+  svg = poster_of([term("warm", 16, 0, -800), term("dull", 0, 4, 500)])
+
+  // In 62-pixel type, "warm" is 2.612 ems wide. In 31-pixel type, "dull" is 1.778.
+  expect svg.contains(`textLength="162" lengthAdjust="spacingAndGlyphs" fill="#006882">warm<`)
+  expect svg.contains(`textLength="56" lengthAdjust="spacingAndGlyphs" fill="#ba3e16">dull<`)
+  expect svg.contains("fill='#006882'>← fans") and svg.contains("fill='#ba3e16'>critics")
+}
+
+test "the samples in the scale of sizes don't overlap" {
+  svg = poster_of([term("warm", 16, 0, -800), term("dull", 0, 4, 500)])
+  var end = 0
+  for sample in ["4", "8", "16"] {
+    x = attribute(svg, sample, "x") else panic("the sample is missing")
+    size = attribute(svg, sample, "font-size") else panic("the sample is missing")
+    expect x > end
+    end = x + sample.size * size * 556 / 1000
+  }
+}
+
 test "the poster names what didn't fit, as far as one line allows" {
   terms = List.filled_by(100, n => term("word{n}", 2, 1, 0))
   tiny = [term("plot", 200, 100, 0), term("rare", 2, 1, 0), term("odd", 2, 1, 0)]
