@@ -42,9 +42,9 @@ test "a term is held to the width of its letters, and has its group's color" {
 }
 
 test "the samples in the scale of sizes don't overlap" {
-  svg = poster_of([term("warm", 16, 0, -800), term("dull", 0, 4, 500)])
+  svg = poster_of([term("warm", 1600, 0, -800), term("dull", 0, 400, 500)])
   var end = 0
-  for sample in ["4", "8", "16"] {
+  for sample in ["400", "800", "1600"] {
     x = attribute(svg, sample, "x") else panic("the sample is missing")
     size = attribute(svg, sample, "font-size") else panic("the sample is missing")
     expect x > end
