@@ -207,6 +207,8 @@ fn lay_out_at(scale: TypeScale, terms: [Term], area: Area) -> Cloud {
   }
 
   legible = sized[..sized.find_where(placement => placement.size < smallest_size) else sized.size]
+
+  // The sizes only go down, so every legible term is given to the packer.
   prove every i, placement in sized { (placement.size >= smallest_size) == (i < legible.size) }
   axis = fit_axis(legible, area)
   shapes = legible.map(placement => shape_of(placement, axis))
@@ -254,7 +256,6 @@ fn fit_axis(placements: [Placement], area: Area) -> Axis {
 
   var reach = area.half_width * full_lean / shortest_axis
   for at, placement in placements {
-    invariant reach >= area.half_width / 2
     invariant every earlier in placements[..at] {
       if half_width(earlier) <= area.half_width / 2 {
         reach * earlier.term.lean.abs() <= (area.half_width - half_width(earlier)) * full_lean

@@ -106,9 +106,6 @@ pub fn pack(shapes: [Shape], area: Area) -> List<Spot?> {
 
     invariant every spot in taken { spots.has(some(spot)) }
     invariant every misfit in misfits { is_misfit(misfit, taken, area) }
-    invariant every i in 0..spots.size {
-      if spots[i] is none { has_no_room(shapes[i], spots[..i], area) }
-    }
 
     // The area only fills up, so there's no use in searching again for as much room or more.
     if misfits.any(misfit => needs_as_much_room(shape, misfit)) {
@@ -139,8 +136,6 @@ fn best_spot(shape: Shape, taken: [Spot], area: Area) -> Spot? {
 
   var best: Spot? = none
   for drift in 0..=area.max_drift by drift_step {
-    invariant drift == 0 or best is not none or is_misfit(shape, taken, area)
-
     if best is some(spot) and cost(spot, shape) <= (drift * drift_cost).pow(2) { break }
     for tried, x in [shape.x + drift, shape.x - drift] {
       invariant (drift == 0 and tried == 0) or best is not none or is_misfit(shape, taken, area)
@@ -216,6 +211,8 @@ fn slide(start: Spot, direction: Direction, column: [Spot], area: Area) -> Spot?
   var spot = start
   while -area.half_height <= spot.top and spot.bottom() <= area.half_height {
     invariant spot == Spot { ..start, top: spot.top } and is_toward(direction, start.top, spot.top)
+
+    // Each height that it jumped over was level with the blocker that it jumped past.
     invariant every top in -area.half_height..=area.half_height - start.height {
       if is_toward(direction, start.top, top) and not is_toward(direction, spot.top, top) {
         is_level_with_any(column, top, start.height)

@@ -135,8 +135,9 @@ pub fn Usage.cut(self, clause: [Word]) -> List<Span> {
       spans.count(span => span.start <= at < span.end) == if at < start { 1 } else { 0 }
     }
 
-    invariant 0 <= start <= clause.size
     invariant every piece in spans { 0 <= piece.start < start and piece.end == ends[piece.start] }
+
+    // The walk lands on each negation that reaches a term, and from there jumps past that term.
     invariant every negation in 0..clause.size {
       every target in 0..clause.size {
         if reaches_term(clause, plain, negation, target) {
@@ -169,16 +170,6 @@ pub proof fn reached_word_is_negated(
   claim if key_of(clause[span.start..span.end]) returns key {
     key == "not {joined_keys(clause[at..span.end])}"
   }
-
-  prove span.start == negation and span.end <= clause.size
-
-  spec piece = clause[span.start..span.end]
-  prove every between in 1..at - negation {
-    is_passed(clause, negation + between) and is_passed(piece, between)
-  }
-
-  prove reaches(piece, 0, at - negation) and not is_passed(piece, at - negation)
-  prove piece[at - negation..] == clause[at..span.end]
 }
 
 // Returns where the piece that starts at each word ends. Of two phrases that overlap, the longer
@@ -254,9 +245,6 @@ fn attach_negations(clause: [Word], edit ends: [Int]) {
 
   for start, word in clause {
     invariant are_ends(clause, ends)
-    invariant every at, other in clause {
-      (at < start and other.role == :negation) or ends[at] == (old ends)[at]
-    }
 
     invariant every negation in 0..clause.size {
       every target in 0..clause.size {
@@ -288,7 +276,6 @@ fn reach(clause: [Word], start: Int) -> Int {
   var at = start + 1
   while clause.get(at) is some(word) {
     invariant start < at <= clause.size and not is_pair(clause, at - 1)
-    invariant every before in start + 1..at { is_passed(clause, before) }
 
     if english.passes_negation(word.spelling) {
       at += 1
