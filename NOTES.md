@@ -13,8 +13,8 @@
 4. No term overlaps another, or runs off the poster.
 5. Every term is either drawn or listed as not fitting.
 6. A term that more reviews use is never drawn in smaller type.
-7. The reviews are never overwritten by the output. README.md gives the two cases that the program
-   can't see.
+7. The reviews are never overwritten by the output. The program can't see it coming if the shell
+   redirects the output there, or if they're piped from a file that doesn't have their columns.
 8. An occurrence that a negation reaches counts for the negated term, and never for the plain one.
 9. A review counts once for a negated term, in however many ways it words it.
 

@@ -35,27 +35,44 @@ for a wrong option or an unreadable file, and 3 if the output can't be written.
   twelfth of the axis's length.
 
 ## What's proved
-- Adding a review to the counts adds exactly one for each term that's found in it, however often it
-  repeats.
-- When a clause is cut into phrases and single words, each word lands in exactly one piece.
-- Given its counts, a term leans toward the group with the larger share, and is even only if the
-  shares are equal. A term that n reviews use leans by at most n / (n + 2), rounded up to a thousandth.
-- In the layout, no two terms' boxes overlap or leave the cloud's area. A term's middle is on the side
-  that it leans to, and an even term is centered on the line. The packer never moves more of a box
-  across the line than was there to begin with.
-- The layout gives every term a place or reports that it didn't fit, and a term that more reviews use
-  never gets smaller type.
+The proofs start from each review's words, and end at the point where each term is drawn. They cover
+the runs that finish, and don't rule out a crash.
+
+- **Counts.** Each word lands in exactly one piece of its clause, such as a phrase or a single word,
+  and only a whole piece is counted. A term's counts are the numbers of each group's reviews that have
+  it as a piece, however often they repeat it. Every piece that isn't all small words is a term, and
+  no term is listed twice. Only `--min-reviews` and `--ignore` drop one.
+- **Negations.** A word that a negation reaches is in the same piece as that negation. The piece counts
+  as "not" and the words from that one on, whichever negation it was and whatever it passed. No plain
+  term starts where a negation reaches, not even a phrase such as "well written".
+- **Sides.** A term leans toward the group in which a larger share of reviews use it, and is even only
+  if the shares are equal. A term that n reviews use leans by at most n / (n + 2), rounded up to a
+  thousandth. Its middle is on the side that it leans to, and an even term is centered on the line.
+  Packing moves it by a twelfth of the axis at most, and never puts more of it across the line.
+- **Sizes.** A letter's area is in proportion to the term's reviews, with the size rounded down. So a
+  term that more reviews use never gets smaller type. None is drawn smaller than 12 pixels.
+- **No overlap.** As measured, no two terms' letters overlap on the page, and all are between the
+  margins, below the space for the headings and above the axis.
+- **What's left out.** Every term gets a place, or is among those that didn't fit. One is left out only
+  if it's too small, or if there's no height at which it fits at its own place on the axis, among
+  the terms before it. That place is on the poster unless the term is over half as wide as the cloud.
+  The most used term is always drawn, unless it's about that wide, or about as tall as the cloud.
 
 ## What's only tested
-- Reading the CSV, splitting words, folding variants, choosing phrases, and passing those on to be
-  counted.
-- Which term a negation reaches, and that all its wordings are one term. The tests draw reviews from
-  every negation and every word that it passes.
-- That the packer finds room where there is some.
-- That the SVG and the list show what the layout decided. test/large.py checks both against its own
-  counts, for 10,000 reviews.
+- Reading the CSV, splitting words, and folding variants, which decides what counts as the same term,
+  for `--ignore` too.
+- Which words are small words, negations or passed by one. The tests draw reviews from every negation
+  and every word that it passes. They also check that a negation joins nothing that it doesn't reach.
+- Which runs of words are phrases, and so where a negated term ends. The tests compare that with a
+  plain model.
+- Which spelling is shown, and the exact lean.
+- That the packer finds room beside a term's own place, and that the best size of type is chosen.
+- That the command hands each step's result to the next, and that the SVG, its scales, the table and
+  both lists of what didn't fit show what was decided. test/large.py checks those against its own
+  counts, for 10,000 reviews with phrases, variants and negations, on six sizes of page.
 - The sizes of the letters. They're those of bold Helvetica, and are estimates outside the Latin
-  alphabet. The SVG holds each term to its measured width in any font, but not to its height.
+  alphabet. Only the plain ASCII ones are compared with a real font's. The SVG holds each term to its
+  measured width in any font, but not to its height.
 
 ## What's checked on each run
 Before it saves, a run checks that `--out` isn't the file of reviews. If they came through a pipe, it

@@ -38,7 +38,12 @@ pub fn Page.cloud_area(self) -> Area {
   Area { half_width, half_height, max_drift: half_width / 6 }
 }
 
-pub fn Page.largest_size(self) -> Size { min(@width / 16, @height / 11) }
+pub fn Page.largest_size(self) -> Size {
+  // On any page, the most used term is large enough to be drawn.
+  claim result >= layout.smallest_size
+
+  min(@width / 16, @height / 11)
+}
 
 // The scale of sizes may have a sample in the largest type.
 fn Page.footer_height(self) -> Int { 135 + @largest_size() * 3 / 4 }
