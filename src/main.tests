@@ -274,6 +274,15 @@ test "a piped file is known by the columns that were asked for, in any case" wit
   })
 }
 
+test "reviews aren't overwritten if the pipe took off their title" with scenarios {
+  titled = "Reviews of 2026\n{few_reviews}"
+  with_tool(() => {
+    write_file("titled.csv", titled)
+    expect run_command("-o titled.csv", input: few_reviews).exit_code == 2
+    expect read_file("titled.csv") == titled
+  })
+}
+
 test "piped reviews may replace a file that has no reviews" with scenarios {
   with_tool(() => {
     poster = run_command("in.csv").stdout

@@ -31,6 +31,13 @@ for arguments in '-o in.csv' '-o link.svg' '/dev/stdin -o in.csv'; do
   cmp in.csv kept.csv
 done
 
+# Nor when the pipe converts them on the way.
+gzip < in.csv > in.gz
+code=0
+gunzip < in.gz | "$PROGRAM" -o in.gz 2> err || code=$?
+test "$code" = 2
+gunzip < in.gz | cmp - kept.csv
+
 # An output that's a pipe isn't read, since that would wait forever.
 cat in.csv | "$PROGRAM" -o /dev/stdout | cmp - out
 
