@@ -283,6 +283,17 @@ test "reviews aren't overwritten if the pipe took off their title" with scenario
   })
 }
 
+type Contents = List<u8> where not it.is_empty()
+
+// A pipe can make reviews out of anything, so no form of file is safe to lose.
+test "piped reviews replace nothing that the program didn't write" (kept: Contents) with scenarios {
+  with_tool(() => {
+    write_file("kept", kept)
+    expect run_command(each("-o kept", "-o kept --table"), input: few_reviews).exit_code == 2
+    expect scenarios.read_file_bytes("kept") == kept
+  })
+}
+
 test "piped reviews may replace a file that has no reviews" with scenarios {
   with_tool(() => {
     poster = run_command("in.csv").stdout
