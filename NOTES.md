@@ -13,8 +13,7 @@
 4. No term overlaps another, or runs off the poster.
 5. Every term is either drawn or listed as not fitting.
 6. A term that more reviews use is never drawn in smaller type.
-7. The reviews are never overwritten by the output. The program can't see it coming if the shell
-   redirects the output there, or if they're piped from a file that doesn't have their columns.
+7. The reviews are never overwritten by the output, unless the shell redirects it there.
 8. An occurrence that a negation reaches counts for the negated term, and never for the plain one.
 9. A review counts once for a negated term, in however many ways it words it.
 
@@ -44,5 +43,5 @@
 - The type shrinks until every term fits, or else takes the size that shows the most, weighted by
   reviews. A term that would be smaller than 12 pixels is listed as not fitting. That isn't an error.
 - If no term has enough reviews, no poster is written, and the exit code is 1.
-- `--out` replaces an existing file, all or nothing. If the reviews come through a pipe, it refuses
-  any file whose first row has their two columns, since the pipe may have come from there.
+- `--out` replaces an existing file, all or nothing. If the reviews come through a pipe, it replaces
+  only an earlier poster or table, or an empty file, since any other may have fed the pipe.

@@ -76,9 +76,8 @@ the runs that finish, and don't rule out a crash.
 
 ## What's checked on each run
 Before it saves, a run checks that `--out` isn't the file of reviews. If they came through a pipe, it
-checks that `--out` doesn't have their columns. It's proved that no file is changed unless that check
-has passed, and the check itself is tested. It can't see two cases:
-- The shell writes over the reviews, as in `diffcloud r.csv > r.csv`.
-- The piped file gets its columns only on the way, as in `xlsx2csv r.xlsx | diffcloud -o r.xlsx`.
+checks that `--out` is new, empty, or an earlier poster or table. It's proved that no file is changed
+unless that check has passed, and the check itself is tested. It doesn't cover the shell's own
+redirections: `diffcloud r.csv > r.csv` empties the reviews before the program starts.
 
 100,000 reviews of 30 words take about 9 seconds and 1.1 GB of memory.

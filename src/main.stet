@@ -84,10 +84,11 @@ fn overwrite_risk(options: Options, input: Input) -> Text? {
     if source.kind == :file { return none }
   }
 
-  // A pipe doesn't say which file fed it, so it could be any file that has the reviews' columns.
+  // A pipe doesn't say which file fed it, and may have unpacked or converted that file on the way.
   if existing.kind != :file { return none }
-  if not reviews.has_columns(io.read(out.path()).utf8_lossy(), options.selection()) { return none }
-  "--out is a file of reviews, and may be the one that was piped in"
+  text = io.read(out.path()).utf8_lossy()
+  if text.is_empty() or poster.is_poster(text) or report.is_term_table(text) { return none }
+  "--out isn't an earlier poster or table, and may be the file that was piped in"
 }
 
 fn write(options: Options, output: Str, input: Input) {

@@ -260,12 +260,12 @@ test "reviews that are piped in aren't overwritten, even if only some came throu
   piped = each(few_reviews, few_reviews.lines()[..5].join("\n"))
   with_tool(() => {
     expect run_command(each("-o in.csv", "-o in.csv --table"), input: piped)
-      == refusal(2, "--out is a file of reviews, and may be the one that was piped in")
+      == refusal(2, "--out isn't an earlier poster or table, and may be the file that was piped in")
     expect read_file("in.csv") == few_reviews
   })
 }
 
-test "a piped file is known by the columns that were asked for, in any case" with scenarios {
+test "a piped file isn't overwritten, whatever its columns are called" with scenarios {
   input = "Stars;Text\n1;Dull\n1;Dull\n5;Warm\n"
   with_tool(() => {
     write_file("stars.csv", input)
@@ -294,10 +294,19 @@ test "piped reviews replace nothing that the program didn't write" (kept: Conten
   })
 }
 
-test "piped reviews may replace a file that has no reviews" with scenarios {
+test "piped reviews don't replace a file that's only like the program's output" with scenarios {
+  kept = each("group,total\na,1\n", "\"unclosed", "term\treviews\tlean\n", "<?xml?><reviews/>")
+  with_tool(() => {
+    write_file("kept", kept)
+    expect run_command("-o kept", input: few_reviews).exit_code == 2 and read_file("kept") == kept
+  })
+}
+
+test "piped reviews may replace an earlier poster or table, or an empty file" with scenarios {
   with_tool(() => {
     poster = run_command("in.csv").stdout
-    for old_contents in [poster, few_reviews_table, "", "group,total\na,1\n", "\"unclosed"] {
+    bare_table = run_command("in.csv --table --min-reviews 9").stdout
+    for old_contents in [poster, few_reviews_table, bare_table, ""] {
       write_file("out.svg", old_contents)
       expect run_command("-o out.svg", input: few_reviews).exit_code == 0
       expect read_file("out.svg") == poster

@@ -15,6 +15,12 @@ pub fn term_table(groups: Groups, terms: [Term]) -> Text {
   unicode.format_table(rows, [:left, :right, :right, :right, :right])
 }
 
+// Whether the text starts with the headings of a `term_table`.
+pub fn is_term_table(text: Str) -> Bool {
+  headings = text.cut('\n').0.split(' ').filter(word => not word.is_empty())
+  headings is ["term", "reviews", ..] and headings.last() == "lean"
+}
+
 // Says how many terms were drawn, and names every one that wasn't.
 pub fn summary(cloud: Cloud, groups: Groups) -> Text {
   unplaced = cloud.unplaced()

@@ -63,19 +63,9 @@ pub fn parse(text: Str, selection: Selection) -> Groups {
   }
 }
 
-// Whether the first row names both columns, whatever is in the other rows.
-pub fn has_columns(text: Str, selection: Selection) -> Bool {
-  reader = csv.named_reader(text, csv.guess_separator(text)) catch _ { return false }
-  find_column(reader.names, selection.group_column) is not none
-    and find_column(reader.names, selection.review_column) is not none
-}
-
 fn column(names: [Text], wanted: Str) -> Int {
-  find_column(names, wanted) else fail Problem.no_column(wanted)
-}
-
-fn find_column(names: [Text], wanted: Str) -> Int? {
   names.find_where(name => unicode.name_key(name) == unicode.name_key(wanted))
+    else fail Problem.no_column(wanted)
 }
 
 // Returns the keys of the left group and the right one.

@@ -27,7 +27,7 @@ for arguments in '-o in.csv' '-o link.svg' '/dev/stdin -o in.csv'; do
   code=0
   cat in.csv | "$PROGRAM" $arguments 2> err || code=$?
   test "$code" = 2
-  grep -q 'may be the one that was piped in' err
+  grep -q 'may be the file that was piped in' err
   cmp in.csv kept.csv
 done
 
