@@ -62,6 +62,15 @@ test "of two phrases that overlap, the longer wins, and then the more used" {
     == "plot twist 2:1, dark 0:1, dark-plot 1:0"
 }
 
+test "a low rating isn't a vote for five stars" {
+  expect counted(["5-star", "5 stars"], ["2.5 stars", "1/5 stars", "A 1.5-star"])
+    == "5-star 2:0, stars 0:2, 1.5-star 0:1"
+}
+
+test "a number in a term is shown whole" {
+  expect counted(["1,000-page"], ["4½-star"]) == "1,000-page 1:0, 4½-star 0:1"
+}
+
 test "a negated term isn't a vote for the term" {
   expect counted(["Funny"], ["Not funny", "It wasn't very funny", "Never funny"])
     == "not funny 0:3, funny 1:0"
