@@ -71,6 +71,36 @@ test "a number in a term is shown whole" {
   expect counted(["1,000-page"], ["4½-star"]) == "1,000-page 1:0, 4½-star 0:1"
 }
 
+// There are only a few, so that one number is often the start or the end of another.
+type Digit = Int where 1 <= it <= 2
+
+table Joint | text: Str {
+  nothing   | ""
+  point     | "."
+  comma     | ","
+  slash     | "/"
+  en_dash   | "–"
+}
+
+table Fraction | text: Str {
+  whole        | ""
+  half         | "½"
+  third        | "⅓"
+}
+
+data Rating { first: Digit, rest: List<(Joint, Digit)>, fraction: Fraction }
+
+fn Rating.text(self) -> Text {
+  rest = @rest.map(((joint, digit)) => "{joint.text}{digit}").join("")
+  "{@first}{rest}{@fraction.text}"
+}
+
+test "a rating is shown as it's written, and counts only for itself" (a: Rating, b: Rating) {
+  terms = count(["{a.text()}-star"], ["{b.text()} stars"])
+  expect terms.filter(term => term.left > 0).map(term => (term.label, term.right))
+    == [("{a.text()}-star", if a.text() == b.text() { 1 } else { 0 })]
+}
+
 test "a negated term isn't a vote for the term" {
   expect counted(["Funny"], ["Not funny", "It wasn't very funny", "Never funny"])
     == "not funny 0:3, funny 1:0"
