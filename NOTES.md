@@ -30,6 +30,7 @@
   -ly, -er and irregular verbs aren't.
 - A term is shown in lower case, in the spelling that the most reviews use. A tie goes to the shorter.
 - Filler words, negations, numbers and single ASCII letters aren't terms by themselves.
+- A number is one word, even with a point, a comma, a slash or a fraction, as in "2.5", "1/5" or "4½".
 - A phrase has two to four words, and doesn't cross punctuation or a line break. The reviews that use
   it, less one, have to be at least a third of the average for its words. Words that any reviewer
   hyphenated are a phrase too, except where that would take a negation from a term that it reaches.

@@ -39,6 +39,9 @@ const real_glyphs: List<(Text, Size, Size, Size)> = [
   ("9", 556, 698, 10),
   (" ", 278, 0, 0),
   ("-", 333, 319, 0),
+  (".", 278, 149, 0),
+  (",", 278, 149, 155),
+  ("/", 278, 725, 20),
   ("'", 238, 688, 0),
 ]
 

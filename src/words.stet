@@ -33,11 +33,23 @@ pub fn clauses(review: Str) -> List<Clause> {
 
 // Removes the differences that depend on how a review was typed.
 fn normalize(review: Str) -> List<Char> {
-  unicode.lower(unicode.nfkc(review)).char_list().filter_map(c => match c {
+  unicode.lower(without_styles(review)).char_list().filter_map(c => match c {
     '’' | '‘' | 'ʼ' => some('\'')
     '‐' => some('-')
     else => if unicode.is_default_ignorable(c) { none } else { some(c) }
   })
+}
+
+// This is NFKC, except that it leaves a fraction alone. Otherwise "4½" would read as "41/2".
+fn without_styles(review: Str) -> Text {
+  var plain = "", start = 0
+  for (at, c) in unicode.char_indices(review) {
+    if not is_fraction(c) { continue }
+    plain.add("{unicode.nfkc(review[start..at])}{c}")
+    start = at + c.utf8_size()
+  }
+
+  plain + unicode.nfkc(review[start..])
 }
 
 // Returns `start` if no word starts there.
@@ -48,16 +60,23 @@ fn word_end(chars: [Char], start: Int) -> Int {
   end
 }
 
-// An apostrophe or a hyphen is part of a word only if more of the word follows it.
 fn continues_word(chars: [Char], at: Int) -> Bool {
+  // An apostrophe or a hyphen is part of a word only if more of the word follows it.
   if chars[at] is '\'' | '-' {
     return chars.get(at + 1) is some(next) and is_letter_or_digit(next)
+  }
+
+  // A number stays whole, or "2.5 stars" would count for "5 stars".
+  if chars[at] is '.' | ',' | '/' | '\u{2044}' | '–' {
+    return is_digit(chars[at - 1]) and chars.get(at + 1) is some(next) and is_digit(next)
   }
 
   is_letter_or_digit(chars[at]) or unicode.category(chars[at]) is :nonspacing_mark | :spacing_mark
 }
 
-fn is_letter_or_digit(c: Char) -> Bool { unicode.is_letter(c) or unicode.is_digit(c) }
+fn is_letter_or_digit(c: Char) -> Bool { unicode.is_letter(c) or is_digit(c) }
+fn is_digit(c: Char) -> Bool { unicode.is_digit(c) or is_fraction(c) }
+fn is_fraction(c: Char) -> Bool { c is '¼'..='¾' | '⅐'..='⅞' }
 
 // A line break counts, since it often stands in for a full stop in a short review.
 fn ends_clause(c: Char) -> Bool { is_line_break(c) or not c.is_space() }

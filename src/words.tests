@@ -9,6 +9,10 @@ expect split("WARM,  funny\tand wise.\nRead it\nnow") == "warm | funny and wise 
 expect split("A page-turner--I couldn’t stop - ever") == "a page-turner | i couldn't stop | ever"
 expect split("'The sisters' house'") == "the sisters | house"
 expect split("Cliche\u{301} ﬁnale, beau\u{ad}tiful") == "cliché finale | beautiful"
+
+expect split("3.5/5, ４½ or 1,000. Book 2.Dull,3. 4.")
+  == "3.5/5 | 4½ or 1,000 | book 2 | dull | 3 | 4"
+
 expect split("Отличная книга! अच्छी किताब") == "отличная книга | अच्छी किताब"
 
 test "a number isn't a term by itself" {
