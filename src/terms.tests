@@ -109,6 +109,10 @@ test "a negated term isn't a vote for the term" {
   expect counted(["Not a page-turner"], ["."]) == "not a page-turner 1:0"
 }
 
+test "a negation that's typed with an accent key is still one" {
+  expect counted(["Funny"], ["It wasn´t funny", "It wasn`t funny"]) == "wasn't funny 0:2, funny 1:0"
+}
+
 test "a negated phrase keeps its first word" {
   expect counted(["Well-written"], ["Not well written. Not well-written."])
     == "not well written 0:1, well-written 1:0"
