@@ -19,6 +19,21 @@ test "a number isn't a term by itself" {
   expect clauses("300 pages")[0].map(word => word.role) == [Role.filler, Role.content]
 }
 
+// The curly quotes, the accent keys, the prime, and their modifier and full-width forms.
+const apostrophes = "\u{2019}\u{2018}\u{201b}\u{b4}`\u{2032}\u{2bc}\u{ff07}\u{ff40}"
+
+table Keystroke | text: Str {
+  apostrophe    | "'"
+  space         | " "
+  word          | "marit"
+  contraction   | "wasn't"
+}
+
+test "a review reads the same, whichever key stood in for the apostrophe" (keys: [Keystroke]) {
+  review = keys.map(key => key.text).join("")
+  expect split(review.replace("'", "{each(apostrophes.char_list())}")) == split(review)
+}
+
 test "no word is empty or holds a space" (review: Text) {
   for clause in clauses(review) {
     expect not clause.is_empty()
