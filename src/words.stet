@@ -33,8 +33,9 @@ pub fn clauses(review: Str) -> List<Clause> {
 
 // Removes the differences that depend on how a review was typed.
 fn normalize(review: Str) -> List<Char> {
-  unicode.lower(without_styles(review)).char_list().filter_map(c => match c {
-    '’' | '‘' | 'ʼ' => some('\'')
+  // The acute accent is replaced first, since NFKC would make it a space and a mark.
+  unicode.lower(without_styles(review.replace("´", "'"))).char_list().filter_map(c => match c {
+    '’' | '‘' | '‛' | 'ʼ' | '`' | '′' => some('\'')
     '‐' => some('-')
     else => if unicode.is_default_ignorable(c) { none } else { some(c) }
   })
