@@ -21,6 +21,11 @@ const families = """
   enjoy enjoys enjoyed enjoying
   agree agreed agreeing
   need needs needed
+  exceed exceeds exceeded exceeding
+  awe awed
+  eye eyes eyed eyeing eying
+  dye dyed
+  go going
   add added adding
   use uses used using
   travel travelled traveled
@@ -29,6 +34,7 @@ const families = """
   write writes writing
   cliché cliche clichés clichéd
   page-turner page-turners
+  writer's-block writers-block
   child children children's
   plan planned
   plane planes
