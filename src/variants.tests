@@ -63,6 +63,44 @@ test "two words share a key only if they're variants" {
   }
 }
 
+// Each line is a way that a regular verb ends, with its -s, -ed and -ing forms.
+const conjugations = """
+  ead eads eaded eading
+  eed eeds eeded eeding
+  end ends ended ending
+  ash ashes ashed ashing
+  iss isses issed issing
+  ix ixes ixed ixing
+  ill ills illed illing
+  ing ings inged inging
+  ag ags agged agging
+  ay ays ayed aying
+  ow ows owed owing
+  ate ates ated ating
+  ease eases eased easing
+  ance ances anced ancing
+  awe awes awed awing
+  axe axes axed axing
+  ue ues ued uing
+  ye yes yed yeing
+  arry arries arried arrying
+  """
+
+test "all the forms of a regular verb share a key, however it starts" {
+  forms = each(conjugations.lines())
+  start = each("c", "pr", "exc", "outst")
+  expect Set.of(forms.words().map(form => key("{start}{form}"))).size == 1
+}
+
+test "so do the forms of one with three letters" {
+  verb = "{each("a", "o", "e")}{each("c", "g", "w", "x", "y")}"
+  expect Set.of(["e", "es", "ed", "ing"].map(ending => key("{verb}{ending}"))).size == 1
+}
+
+test "a word folds the same by itself as on either side of a hyphen" {
+  for word in families.words() { expect key("{word}-{word}") == "{key(word)} {key(word)}" }
+}
+
 test "a word that's mostly endings keeps a key" {
   start = each("", "a", "b", "y", "ab", "ba", "é")
   ending = each("s", "e", "y", "ed", "eed", "ing", "ies", "ied", "ying", "ll", "ings")
