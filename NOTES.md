@@ -27,7 +27,9 @@
 - A row with a blank review is skipped, and doesn't add to its group's size. A review with no group
   is an error, unless both groups are named. Skipped rows are counted on standard error.
 - The variants that are folded are case, Latin accents, hyphens, possessives, plurals, -ed and -ing.
-  -ly, -er and irregular verbs aren't. A curly quote, a prime, ´ or ` is read as an apostrophe.
+  -ly, -er and irregular verbs aren't. Folding goes by spelling, with no dictionary, so it misses a few
+  ("menus", "wolves", "freed"), and joins a few that differ ("past" and "paste", "Mary" and "Marie").
+- A curly quote, a prime, ´ or ` is read as an apostrophe.
 - A term is shown in lower case, in the spelling that the most reviews use. A tie goes to the shorter.
 - Filler words, negations, numbers and single ASCII letters aren't terms by themselves.
 - A number is one word, even with a point, a comma, a slash or a fraction, as in "2.5", "1/5" or "4½".

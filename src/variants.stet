@@ -6,7 +6,7 @@ import unicode
 // Returns a key that a word shares with its variants. It needn't be a word itself. A hyphen becomes
 // a space, so that "page-turner" has the key of the phrase "page turner".
 pub fn key(spelling: Str) -> Text {
-  without_accents(spelling.trim_suffix("'s")).split('-').map(part => stem(part)).join(" ")
+  without_accents(spelling).split('-').map(part => stem(part.trim_suffix("'s"))).join(" ")
 }
 
 // Only Latin letters lose their marks, since in other scripts a mark often makes another word.
@@ -62,8 +62,13 @@ fn without_verb_ending(word: Str) -> Text {
 
   rest = word.strip_suffix("ed") else word.strip_suffix("ing") else return word
   if rest.is_empty() or not has_vowel(rest) { return word }  // "thing", "shed"
-  if rest.size == 2 and rest[1] is 'i' | 'y' and not is_vowel(rest, 0) {
-    return "{rest[..1]}ie"  // "died", "dying"
+
+  // "exceed" can't be told from "agreed", so "exceeded" has to lose as much as it does.
+  if rest.ends_with("eed") { return without_verb_ending(rest) }
+
+  if rest.size == 2 and rest is not "be" | "do" | "go" {
+    if word.ends_with("ying") and not is_vowel(rest, 0) { return "{rest[..1]}ie" }  // "dying"
+    return "{rest}e"  // "died", "awed"
   }
 
   if has_doubled_end(rest) { return rest[..rest.size - 1] }  // "dragged"

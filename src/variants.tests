@@ -24,7 +24,7 @@ const families = """
   exceed exceeds exceeded exceeding
   awe awed
   eye eyes eyed eyeing eying
-  dye dyed
+  dye dyes dyed dyeing
   go going
   add added adding
   use uses used using
@@ -48,6 +48,7 @@ const families = """
   hardly
   love loved loving
   lovely
+  wing wings winged winging
   sing singing
   sin sins
   мой
@@ -72,7 +73,7 @@ const conjugations = """
   iss isses issed issing
   ix ixes ixed ixing
   ill ills illed illing
-  ing ings inged inging
+  inge inges inged inging
   ag ags agged agging
   ay ays ayed aying
   ow ows owed owing
@@ -82,7 +83,6 @@ const conjugations = """
   awe awes awed awing
   axe axes axed axing
   ue ues ued uing
-  ye yes yed yeing
   arry arries arried arrying
   """
 
