@@ -242,6 +242,14 @@ test "a term that doesn't fit is listed" with scenarios {
   })
 }
 
+test "a very long term doesn't stretch the other rows of the table" with scenarios {
+  long = "ha".repeat(100)
+  with_tool(() => {
+    rows = run_command("--table", input: "{few_reviews} {long}\ndoubters,{long}").stdout.lines()
+    expect rows.filter(row => not row.starts_with(long)).map(row => row.size) == List.filled(6, 42)
+  })
+}
+
 test "an empty poster is refused" with scenarios {
   with_tool(() => {
     expect run_command("in.csv --min-reviews 4")
