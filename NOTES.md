@@ -45,6 +45,7 @@
 - `--ignore` drops a term and its variants, but not the longer phrases that have it.
 - The type shrinks until every term fits, or else takes the size that shows the most, weighted by
   reviews. A term that would be smaller than 12 pixels is listed as not fitting. That isn't an error.
+- In a table, a term that's wider than 60 characters sticks out of its column.
 - If no term has enough reviews, no poster is written, and the exit code is 1.
 - `--out` replaces an existing file, all or nothing. If the reviews come through a pipe, it replaces
   only an earlier poster or table, or an empty file, since any other may have fed the pipe.

@@ -5,14 +5,30 @@ import ./lean { full_lean }
 import ./reviews { Groups }
 import ./terms { Term }
 
+// A wider term sticks out of its column, so that one run-on word doesn't stretch every row.
+const max_column_width = 60
+
 pub fn term_table(groups: Groups, terms: [Term]) -> Text {
-  var rows: List<List<Text>> = [["term", "reviews", groups.left.name, groups.right.name, "lean"]]
+  var labels: List<Text> = ["term"]
+  var counts: List<List<Text>> = [["reviews", groups.left.name, groups.right.name, "lean"]]
   for term in terms {
     lean = (F64(term.lean) / F64(full_lean)).to_fixed(3)
-    rows.push([term.label, "{term.reviews()}", "{term.left}", "{term.right}", lean])
+    labels.push(term.label)
+    counts.push(["{term.reviews()}", "{term.left}", "{term.right}", lean])
   }
 
-  unicode.format_table(rows, [:left, :right, :right, :right, :right])
+  var width = 0
+  for label in labels {
+    label_width = unicode.display_width(label)
+    if label_width <= max_column_width { width = max(width, label_width) }
+  }
+
+  var text = ""
+  for at, row in unicode.format_table(counts, [:right, :right, :right, :right]).lines() {
+    text.add("{unicode.pad_end(labels[at], width)}  {row}\n")
+  }
+
+  text
 }
 
 // Whether the text starts with the headings of a `term_table`.

@@ -18,3 +18,12 @@ test "a row has its whole term, and not much more, however long the others are" 
     expect rows[at + 1].size <= label.size + 100
   }
 }
+
+test "wide letters line up, and a group's name can't add a row" {
+  named = Groups { ..groups, left: Group { name: "a\nb", reviews: [] } }
+  expect term_table(named, [Term { key: "本", label: "本", left: 1, right: 2, lean: 125 }]) == """
+    term  reviews  a\u{fffd}b  critics   lean
+    本          3    1        2  0.125
+
+    """
+}
