@@ -42,6 +42,12 @@ pub spec fn is_most_used_first(terms: [Term]) -> Bool {
   }
 }
 
+spec fn has_no_repeats(terms: [Term]) -> Bool {
+  every i in 0..terms.size {
+    every j in 0..i { terms[j].key != terms[i].key }
+  }
+}
+
 // Returns every term, with the most used first.
 pub fn count(left_reviews: [Text], right_reviews: [Text]) -> List<Term> {
   require not left_reviews.is_empty() and not right_reviews.is_empty()
@@ -59,9 +65,7 @@ pub fn count(left_reviews: [Text], right_reviews: [Text]) -> List<Term> {
     every mention in review { result.any(term => term.key == mention.key) }
   }
 
-  claim every i in 0..result.size {
-    every j in 0..i { result[j].key != result[i].key }
-  }
+  claim has_no_repeats(result)
 
   claim every term in result {
     any review in said { review.has(Mention { key: term.key, spelling: term.label }) }
@@ -89,6 +93,7 @@ pub fn select(terms: [Term], min_reviews: Int, ignored: [Text]) -> List<Term> {
   }
 
   claim if is_most_used_first(terms) { is_most_used_first(result) }
+  claim if has_no_repeats(terms) { has_no_repeats(result) }
 
   ignored_keys = keys_of(ignored)
   terms.filter(term => term.reviews() >= min_reviews and not ignored_keys.has(term.key))
