@@ -70,4 +70,9 @@ test "a long title is set smaller" {
   expect attribute(poster_of([term("plot", 2, 1, 0)], title), title, "font-size") == 20
 }
 
+test "a title whose letters are wider than their estimate stays on the page" {
+  title = "Ж".repeat(34)
+  expect attribute(poster_of([term("plot", 2, 1, 0)], title), title, "textLength") == 898
+}
+
 expect [-1000, 0, 1000].map(toward => color(toward)) == ["#006882", "#706c66", "#ba3e16"]
