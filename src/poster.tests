@@ -17,6 +17,10 @@ fn term(label: Str, left: Size, right: Size, toward: Lean) -> Term {
 // Returns an attribute of the first text element that says `text`.
 fn attribute(svg: Str, text: Str, name: Str) -> Int? {
   line = try svg.lines().first_where(each_line => each_line.contains(">{text}</text>"))
+  attribute_in(line, name)
+}
+
+fn attribute_in(line: Str, name: Str) -> Int? {
   element = line.cut_text("<text").1
   value = try (try element).replace("'", "\"").cut_text(" {name}=\"").1
   Text(value.cut('"').0).to_int()
@@ -73,6 +77,17 @@ test "a long title is set smaller" {
 test "a title whose letters are wider than their estimate stays on the page" {
   title = "Ж".repeat(34)
   expect attribute(poster_of([term("plot", 2, 1, 0)], title), title, "textLength") == 898
+}
+
+test "a heading is held to its part of the page, whatever its letters and font" (text: Text) {
+  heading = text.replace("\n", " ").repeat(each(1, 30, 1000))
+  svg = poster_of([term("plot", 2, 1, 0)], title: heading, left_name: heading)
+  [title, left, right, ..] =
+    svg.lines().filter(line => line.starts_with("<text ")) else panic("a heading is missing")
+  expect attribute_in(title, "textLength") is some(width) and width <= 900
+  for side in [left, right] {
+    expect attribute_in(side, "textLength") is some(half) and half < 450
+  }
 }
 
 expect [-1000, 0, 1000].map(toward => color(toward)) == ["#006882", "#706c66", "#ba3e16"]
