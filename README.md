@@ -70,9 +70,9 @@ the runs that finish, and don't rule out a crash.
 - That the command hands each step's result to the next, and that the SVG, its scales, the table and
   both lists of what didn't fit show what was decided. test/large.py checks those against its own
   counts, for 10,000 reviews with phrases, variants and negations, on six sizes of page.
-- The sizes of the letters. They're those of bold Helvetica, and are estimates outside the Latin
-  alphabet. Only the plain ASCII ones are compared with a real font's. The SVG holds each term to its
-  measured width in any font, but not to its height.
+- The sizes of the letters. They're those of bold Helvetica, and are estimates for all but ASCII
+  letters and their accented forms. Only the plain ASCII ones are compared with a real font's. The SVG
+  holds each term and heading to its measured width in any font, but not to its height.
 
 ## What's checked on each run
 Before it saves, a run checks that `--out` isn't the file of reviews. If they came through a pipe, it

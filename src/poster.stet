@@ -141,19 +141,27 @@ data Caption {
   room: Int,
   anchor: Str = "middle",
   fill: Text = faint_ink,
-  weight: Str = "normal",
+  is_bold: Bool = false,
 }
 
 fn Caption.draw(self, text: Str, x: Int, y: Int) -> Html {
-  width = letters.measure(text).at_size(@size).width
+  extent = letters.measure(text)
+  width = extent.at_size(@size).width
   size = if width > @room { max(@size * @room / width, 1) } else { @size }
-  "<text x='{x}' y='{y}' font-size='{size}' font-weight='{@weight}' text-anchor='{@anchor}' fill='{@fill}'>{text}</text>\n"
+
+  // Bold text is held to its measured width, as a term is. Lighter text is narrower than that.
+  if @is_bold {
+    length = min(extent.at_size(size).width, @room)
+    return "<text x='{x}' y='{y}' font-size='{size}' font-weight='bold' text-anchor='{@anchor}' textLength='{length}' lengthAdjust='spacingAndGlyphs' fill='{@fill}'>{text}</text>\n"
+  }
+
+  "<text x='{x}' y='{y}' font-size='{size}' text-anchor='{@anchor}' fill='{@fill}'>{text}</text>\n"
 }
 
 fn draw_headings(groups: Groups, title: Str, page: Page) -> List<Html> {
   room = page.cloud_area().half_width
-  heading = Caption { size: 44, room: 2 * room, fill: ink, weight: "bold" }
-  side = Caption { size: 26, room: room - 20, weight: "bold" }
+  heading = Caption { size: 44, room: 2 * room, fill: ink, is_bold: true }
+  side = Caption { size: 26, room: room - 20, is_bold: true }
   left = Caption { ..side, anchor: "start", fill: color(-lean.full_lean) }
   right = Caption { ..side, anchor: "end", fill: color(lean.full_lean) }
   [
@@ -196,7 +204,7 @@ fn draw_axis(axis: Axis, page: Page) -> List<Html> {
 }
 
 fn draw_tick(label: Str, x: Int, y: Int, fill: Str) -> Html {
-  caption = Caption { size: 18, room: 60, fill, weight: "bold" }
+  caption = Caption { size: 18, room: 60, fill, is_bold: true }
   "{draw_line((x, y), (x, y + 8), fill)}{caption.draw(label, x, y + 28)}"
 }
 
@@ -216,7 +224,7 @@ fn draw_size_scale(cloud: Cloud, page: Page) -> List<Html> {
   for count in samples {
     size = cloud.scale.size(count)
     width = letters.measure("{count}").at_size(size).width
-    sample = Caption { size, room: width, anchor: "start", weight: "bold" }
+    sample = Caption { size, room: width, anchor: "start", is_bold: true }
     parts.push(sample.draw("{count}", x, y))
     x += width + 24
   }
