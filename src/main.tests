@@ -198,6 +198,22 @@ test "ignoring a negated term drops all of its wordings" with scenarios {
   })
 }
 
+// A thorough run damages this sample, so it has a little of everything.
+test "a spreadsheet of untidy reviews makes a poster" with scenarios {
+  input = [
+    "\u{feff}Name;Group;Review",
+    "Zoë;Fans;\"A 4½-star, \"\"couldn’t-put-it-down\"\" read;\r\nnot too long! 本当に\"",
+    "Bo;fans;Never-ending clichés? No. Exceeded 1,000 hopes 🙂",
+    "Cy;critics;It wasn´t my cup of tea. Cliche\u{301}d, 2.5/5",
+    "Di;critics;",
+  ].join("\r\n")
+  with_tool(() => {
+    result = run_command("--min-reviews 1 --title '<Salt & Sea>' --ignore reads", input: input)
+    expect result.stderr == "Skipped 1 row: blank, or in neither group.\nDrew 10 of 10 terms.\n"
+    expect result.stdout.contains("<title>critics: 1 of 1, Fans: 1 of 2</title>")
+  })
+}
+
 test "skipped rows are reported" with scenarios {
   with_tool(() => {
     options = "--group-column stars --review-column text --left 1 --right 5"
