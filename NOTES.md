@@ -4,7 +4,20 @@
 - **Is there a negation inside a hyphenated word?** It's taken that there isn't, and that a negation
   doesn't pass part of one. So "never-ending" and "not-so-funny" are terms of their own, apart from
   "never ending" and "not so funny", and "not feel-good" is apart from "didn't feel good". Only
-  "not-funny", with "not" right before the term, is folded with "not funny".
+  "not-funny", with "not" right before the term, is folded with "not funny". The cost is that
+  "couldn't-put-it-down" doesn't add to "couldn't put it down", and "Not too long. Not too-long."
+  counts for two terms, against rule 9. Reading a hyphen as a space would mend both, but would also
+  count "never-ending" with "no ending", and "not feel-good" with "not good".
+- **Are "wasnt", "didnt" and "dont" negations?** They're taken as ordinary words, since the owner's
+  rule doesn't list them. So "wasnt funny" can count for "funny". A list of them could be added.
+- **Should ratings be understood?** They aren't. "Two out of five stars" counts for "five stars" if
+  that's a phrase, and "5 stars" and "1 star" both count for "star" unless somebody hyphenated them.
+  A number after "out of" could be kept from starting a phrase, and any other could start one.
+- **How small may the type get to make room?** The most used term isn't shrunk below 32 pixels. So at
+  1000 by 700, the sample shows 89 of its 105 terms. With no such floor it would show 104, half of
+  them in 12 pixels.
+- **Should an `--ignore` that matches no term be reported?** It isn't. So `--ignore "The Salt Lantern"`
+  quietly leaves "salt lantern" on the poster. It could print a warning.
 
 ## Rules that must always hold
 1. A review counts once for a term, however often it repeats it.
@@ -15,15 +28,17 @@
 6. A term that more reviews use is never drawn in smaller type.
 7. The reviews are never overwritten by the output, unless the shell redirects it there.
 8. An occurrence that a negation reaches counts for the negated term, and never for the plain one.
-9. A review counts once for a negated term, in however many ways it words it.
+9. A review counts once for a negated term, in however many ways it words it. Hyphens are an
+   exception, as the first question says.
 
 ## Other rules that a user would notice
 - The shop puts each review in a group. The program doesn't guess who is an admirer.
 - A term's side goes by its middle, so a wide term that barely leans may lie across the center line.
 - Any words are counted, but the variants, the filler words and the negations are English.
 - Cells may be separated by commas, semicolons, tabs or bars. Columns and groups are matched whatever
-  their case.
-- The groups take their sides in alphabetical order, unless `--left` or `--right` says otherwise.
+  their case. If two columns' names differ only in case, the first is read.
+- The groups take their sides in alphabetical order, with accented letters after z, unless `--left` or
+  `--right` says otherwise.
 - A row with a blank review is skipped, and doesn't add to its group's size. A review with no group
   is an error, unless both groups are named. Skipped rows are counted on standard error.
 - The variants that are folded are case, Latin accents, hyphens, possessives, plurals, -ed and -ing.
@@ -35,7 +50,8 @@
 - A number is one word, even with a point, a comma, a slash or a fraction, as in "2.5", "1/5" or "4½".
 - A phrase has two to four words, and doesn't cross punctuation or a line break. The reviews that use
   it, less one, have to be at least a third of the average for its words. Words that any reviewer
-  hyphenated are a phrase too, except where that would take a negation from a term that it reaches.
+  hyphenated are a phrase too, except where that would take a negation from a term that it reaches, or
+  where all of them are small words: "one-off" is a term, but "one off" doesn't count for it.
 - Of two phrases that overlap, the longer wins, then the more used, and then the earlier.
 - The negations are "not", "no", "never", "cannot", "neither", "nor", "hardly" and any word that ends
   in "n't". Each joins one term, and never crosses punctuation or a line break.
@@ -43,8 +59,9 @@
   at, even, feel, much, my, particularly, quite, really, seem, so, that, the, too, very, and a pair of
   "find" or "found" followed by "it", "this" or "them". Any other word stops it, even "felt" or "seems".
 - `--ignore` drops a term and its variants, but not the longer phrases that have it.
-- The type shrinks until every term fits, or else takes the size that shows the most, weighted by
-  reviews. A term that would be smaller than 12 pixels is listed as not fitting. That isn't an error.
+- The type shrinks until every term fits, but the most used term stays at 32 pixels or more. If no size
+  fits them all, it takes the one that shows the most, weighted by reviews.
+- A term that would be smaller than 12 pixels is listed as not fitting. That isn't an error.
 - In a table, a term that's wider than 60 characters sticks out of its column.
 - If no term has enough reviews, no poster is written, and the exit code is 1.
 - `--out` replaces an existing file, all or nothing. If the reviews come through a pipe, it replaces

@@ -42,9 +42,10 @@ the runs that finish, and don't rule out a crash.
   and only a whole piece is counted. A term's counts are the numbers of each group's reviews that have
   it as a piece, however often they repeat it. Every piece that isn't all small words is a term, and
   no term is listed twice. Only `--min-reviews` and `--ignore` drop one.
-- **Negations.** A word that a negation reaches is in the same piece as that negation. The piece counts
-  as "not" and the words from that one on, whichever negation it was and whatever it passed. No plain
-  term starts where a negation reaches, not even a phrase such as "well written".
+- **Negations.** A word that a negation reaches is in the same piece as that negation, unless it's a
+  small word such as "only". The piece counts as "not" and the words from that one on, whichever
+  negation it was and whatever it passed. No plain term starts where a negation reaches, not even a
+  phrase such as "well written". Words with a hyphen between them are one word here.
 - **Sides.** A term leans toward the group in which a larger share of reviews use it, and is even only
   if the shares are equal. A term that n reviews use leans by at most n / (n + 2), rounded up to a
   thousandth. Its middle is on the side that it leans to, and an even term is centered on the line.
