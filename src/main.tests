@@ -319,7 +319,15 @@ test "piped reviews replace nothing that the program didn't write" (kept: Conten
 }
 
 test "piped reviews don't replace a file that's only like the program's output" with scenarios {
-  kept = each("group,total\na,1\n", "\"unclosed", "term\treviews\tlean\n", "<?xml?><reviews/>")
+  kept = each(
+    "group,total\na,1\n",
+    "\"unclosed",
+    "term\treviews\tlean\n",
+    "term reviews lean\n",
+    "<?xml?><reviews/>",
+    `<svg xmlns="http://www.w3.org/2000/svg" `,
+    "<svg xmlns=\"http://www.w3.org/2000/svg\" >\n<text>Warm</text>\n</svg>\n",
+  )
   with_tool(() => {
     write_file("kept", kept)
     expect run_command("-o kept", input: few_reviews).exit_code == 2 and read_file("kept") == kept

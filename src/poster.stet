@@ -106,8 +106,12 @@ pub fn draw(cloud: Cloud, groups: Groups, title: Str, page: Page) -> Text {
   svg.xml()
 }
 
-// Whether the text starts as `draw`'s result does.
-pub fn is_poster(text: Str) -> Bool { text.starts_with(`<svg xmlns="http://www.w3.org/2000/svg" `) }
+// Tells what `draw` returned from any other picture.
+pub fn is_poster(text: Str) -> Bool {
+  text.starts_with("<svg ")
+    and text.contains("\n<g id=\"terms\" font-weight=\"bold\">\n")
+    and text.ends_with("\n</svg>\n")
+}
 
 // textLength holds the term to its measured width, even if the viewer substitutes another font.
 fn draw_term(placement: Placement, groups: Groups, page: Page) -> Html? {

@@ -34,7 +34,7 @@ pub fn term_table(groups: Groups, terms: [Term]) -> Text {
 // Whether the text starts with the headings of a `term_table`.
 pub fn is_term_table(text: Str) -> Bool {
   headings = text.cut('\n').0.split(' ').filter(word => not word.is_empty())
-  headings is ["term", "reviews", ..] and headings.last() == "lean"
+  headings is ["term", "reviews", _, _, _, ..] and headings.last() == "lean"
 }
 
 // Says how many terms were drawn, and names every one that wasn't.
