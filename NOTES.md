@@ -1,21 +1,11 @@
 # Notes
 
 ## Open questions about the spec
-- **Is there a negation inside a hyphenated word?** It's taken that there isn't, and that a negation
-  doesn't pass part of one. So "never-ending" and "not-so-funny" are terms of their own, apart from
-  "never ending" and "not so funny", and "not feel-good" is apart from "didn't feel good". Only
-  "not-funny", with "not" right before the term, is folded with "not funny". The cost is that
-  "couldn't-put-it-down" doesn't add to "couldn't put it down", and "Not too long. Not too-long."
-  counts for two terms, against rule 9. Reading a hyphen as a space would mend both, but would also
-  count "never-ending" with "no ending", and "not feel-good" with "not good".
 - **Are "wasnt", "didnt" and "dont" negations?** They're taken as ordinary words, since the owner's
   rule doesn't list them. So "wasnt funny" can count for "funny". A list of them could be added.
 - **Should ratings be understood?** They aren't. "Two out of five stars" counts for "five stars" if
   that's a phrase, and "5 stars" and "1 star" both count for "star" unless somebody hyphenated them.
   A number after "out of" could be kept from starting a phrase, and any other could start one.
-- **How small may the type get to make room?** The most used term isn't shrunk below 32 pixels. So at
-  1000 by 700, the sample shows 89 of its 105 terms. With no such floor it would show 104, half of
-  them in 12 pixels.
 - **Should an `--ignore` that matches no term be reported?** It isn't. So `--ignore "The Salt Lantern"`
   quietly leaves "salt lantern" on the poster. It could print a warning.
 
@@ -28,8 +18,8 @@
 6. A term that more reviews use is never drawn in smaller type.
 7. The reviews are never overwritten by the output, unless the shell redirects it there.
 8. An occurrence that a negation reaches counts for the negated term, and never for the plain one.
-9. A review counts once for a negated term, in however many ways it words it. Hyphens are an
-   exception, as the first question says.
+9. A review counts once for a negated term, in however many ways it words it. A wording that
+   hides the negation or a small word in a hyphenated word is another term, as the rules below say.
 
 ## Other rules that a user would notice
 - The shop puts each review in a group. The program doesn't guess who is an admirer.
@@ -58,9 +48,14 @@
 - On the way to its term, a negation passes any number of these, in any order: a, all, an, any, as,
   at, even, feel, much, my, particularly, quite, really, seem, so, that, the, too, very, and a pair of
   "find" or "found" followed by "it", "this" or "them". Any other word stops it, even "felt" or "seems".
+- A hyphenated word is one word. There's no negation inside it, and a negation doesn't pass part of it.
+  So "never-ending" is apart from "never ending", "not feel-good" from "didn't feel good", and "not
+  too-long" from "not too long". Only "not-funny", with "not" right before the term, is folded with
+  "not funny".
 - `--ignore` drops a term and its variants, but not the longer phrases that have it.
-- The type shrinks until every term fits, but the most used term stays at 32 pixels or more. If no size
-  fits them all, it takes the one that shows the most, weighted by reviews.
+- The type shrinks until every term fits, but the most used term stays at 32 pixels or more, even if
+  smaller type would show more terms. If no size fits them all, it takes the one that shows the most,
+  weighted by reviews.
 - A term that would be smaller than 12 pixels is listed as not fitting. That isn't an error.
 - In a table, a term that's wider than 60 characters sticks out of its column.
 - If no term has enough reviews, no poster is written, and the exit code is 1.
