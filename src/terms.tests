@@ -324,3 +324,60 @@ test "a negation keeps its term, whatever is hyphenated around it" (denial: Deni
   expect Set.of(terms.filter(term => term.right > 0).map(term => term.label))
     == Set.of(["slow", negated])
 }
+
+// These come from the owner's list, and not from english.stet.
+const contractions = """
+  ain't aren't can't couldn't didn't doesn't don't hadn't hasn't haven't isn't mustn't needn't
+  shan't shouldn't wasn't weren't won't wouldn't
+  """
+
+// A few words around a contraction, which goes in place of the star.
+table Frame  | text: Str {
+  alone      | "*"
+  negating   | "* slow"
+  passing    | "it * find it very slow burn"
+  quoted     | "'*' slow"
+  twice      | "* * burn"
+  in_phrase  | "slow but *"
+  hyphenated | "slow-but-wasn't. Slow-burn"
+  plain      | "slow burn"
+}
+
+data Typing { frame: Frame, is_in_capitals: Bool, lacks_apostrophe: Bool }
+
+fn Typing.text(self, contraction: Str) -> Text {
+  word: Text = if @lacks_apostrophe { contraction.replace("'", "") } else { contraction }
+  text = @frame.text.replace("*", word)
+  if @is_in_capitals { text.upper_ascii() } else { text }
+}
+
+fn Typing.corrected(self) -> Typing { Typing { ..self, lacks_apostrophe: false } }
+
+type Typings = List<Typing> where not it.is_empty()
+
+// The table and the poster are made from these terms, so they can't change either.
+test "leaving out an apostrophe changes no term" (left: Typings, right: Typings, ignored: Typing) {
+  word = each(contractions.words().list())
+  typed = count(left.map(it => it.text(word)), right.map(it => it.text(word)))
+  correct =
+    count(left.map(it => it.corrected().text(word)), right.map(it => it.corrected().text(word)))
+  expect typed == correct
+  expect select(typed, 1, [ignored.text(word)])
+    == select(typed, 1, [ignored.corrected().text(word)])
+}
+
+test "a word with no apostrophe counts as the correct spelling when the wording is chosen" {
+  expect counted(["Not funny", "Not funny"], ["Wasnt funny", "WASNT funny", "Wasn't funny"])
+    == "wasn't funny 2:3"
+}
+
+test "a longer or hyphenated word gains no apostrophe" {
+  bare = each(contractions.words().list()).replace("'", "")
+  word = each("*s", "*ed", "s*", "*'s", "*-stop", "so-*").replace("*", bare)
+  expect Set.of(count(["{word} funny"], ["."]).map(term => term.label)) == Set.of([word, "funny"])
+}
+
+test "nor does any other word" {
+  word = each("want", "went", "pant", "font", "mightnt", "darent", "cánt", "im", "thats")
+  expect words.clauses(word)[0].map(it => it.spelling) == [word]
+}

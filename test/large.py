@@ -57,6 +57,11 @@ def varied_remark(subject):
     return (subject, False), wording
 
 
+def typed(wording):
+    """Returns one of the ways to type a wording, none of which makes it another."""
+    return rng.choice([wording, wording.capitalize(), wording.replace("n't ", "nt ")])
+
+
 def write_reviews(subjects, remark):
     """Returns how many of each group's reviews have each meaning, and each wording of it."""
     counts = {group: Counter() for group in SIZES}
@@ -74,8 +79,8 @@ def write_reviews(subjects, remark):
                 counts[group].update({meaning for meaning, _ in remarks})
                 for meaning, wording in set(remarks):
                     wordings[meaning][wording] += 1
-                cased = (rng.choice([text, text.capitalize()]) for _, text in remarks)
-                rows.writerow([group, "".join(text + rng.choice(BREAKS) for text in cased)])
+                texts = (typed(text) + rng.choice(BREAKS) for _, text in remarks)
+                rows.writerow([group, "".join(texts)])
     return counts, wordings
 
 
