@@ -1,8 +1,6 @@
 # Notes
 
 ## Open questions about the spec
-- **Are "wasnt", "didnt" and "dont" negations?** They're taken as ordinary words, since the owner's
-  rule doesn't list them. So "wasnt funny" can count for "funny". A list of them could be added.
 - **Should ratings be understood?** They aren't. "Two out of five stars" counts for "five stars" if
   that's a phrase, and "5 stars" and "1 star" both count for "star" unless somebody hyphenated them.
   A number after "out of" could be kept from starting a phrase, and any other could start one.
@@ -20,6 +18,8 @@
 8. An occurrence that a negation reaches counts for the negated term, and never for the plain one.
 9. A review counts once for a negated term, in however many ways it words it. A wording that
    hides the negation or a small word in a hyphenated word is another term, as the rules below say.
+10. Leaving the apostrophe out of "wasn't", or another negation on the list below, changes nothing in
+    the table or the poster.
 
 ## Other rules that a user would notice
 - The shop puts each review in a group. The program doesn't guess who is an admirer.
@@ -45,6 +45,9 @@
 - Of two phrases that overlap, the longer wins, then the more used, and then the earlier.
 - The negations are "not", "no", "never", "cannot", "neither", "nor", "hardly" and any word that ends
   in "n't". Each joins one term, and never crosses punctuation or a line break.
+- These whole words, in any case of letters, are read, counted and shown with their apostrophe, in
+  `--ignore` too: aint, arent, cant, couldnt, didnt, doesnt, dont, hadnt, hasnt, havent, isnt, mustnt,
+  neednt, shant, shouldnt, wasnt, werent, wont, wouldnt. No other word is, nor part of a hyphenated one.
 - On the way to its term, a negation passes any number of these, in any order: a, all, an, any, as,
   at, even, feel, much, my, particularly, quite, really, seem, so, that, the, too, very, and a pair of
   "find" or "found" followed by "it", "this" or "them". Any other word stops it, even "felt" or "seems".

@@ -27,6 +27,8 @@ for a wrong option or an unreadable file, and 3 if the output can't be written.
   too, shown in the wording that the most reviews use. But a negation joins only one term, and reaches
   it only past a few small words, which NOTES.md lists. So "I don't think it's good" still counts for
   "good", and "not funny or moving" for "moving". **Look over the `--table` before you print.**
+- **Missing apostrophes.** "Wasnt", "didnt" and the others that NOTES.md lists are read and shown as
+  "wasn't" and "didn't". "Cant" and "wont" are always read so, even where the rare noun was meant.
 - **Size.** A letter's area is in proportion to the number of reviews that use the term.
 - **Position** compares the shares of each group's reviews that use the term. To temper small counts,
   both shares are first raised by the weight of one review from each group. So with groups of equal
@@ -64,6 +66,7 @@ the runs that finish, and don't rule out a crash.
   for `--ignore` too.
 - Which words are small words, negations or passed by one. The tests draw reviews from every negation
   and every word that it passes. They also check that a negation joins nothing that it doesn't reach.
+- That a negation reads the same with no apostrophe. The tests draw reviews with each word on the list.
 - Which runs of words are phrases, and so where a negated term ends. The tests compare that with a
   plain model.
 - Which spelling is shown, and the exact lean.

@@ -35,10 +35,20 @@ const softeners = word_set("""
 
 const contractions = ["'s", "'d", "'m", "'ll", "'re", "'ve"]
 
+const bare_negations = word_set("""
+  aint arent cant couldnt didnt doesnt dont hadnt hasnt havent isnt mustnt neednt shant shouldnt
+  wasnt werent wont wouldnt
+  """)
+
 fn word_set(list: Str) -> Set<Text> {
   var set = Set<Text>()
   for word in list.words() { set.add(word) }
   set
+}
+
+// Puts back the apostrophe that was left out of a negation, as in "wasnt".
+pub fn with_apostrophe(take word: Text) -> Text {
+  if bare_negations.has(word) { "{word.trim_suffix("t")}'t" } else { word }
 }
 
 pub fn role(spelling: Str) -> Role {

@@ -86,8 +86,9 @@ fn ends_clause(c: Char) -> Bool { is_line_break(c) or not c.is_space() }
 fn is_line_break(c: Char) -> Bool { c is '\n'..='\r' | '\u{85}' | '\u{2028}' | '\u{2029}' }
 
 fn word_of(chars: [Char]) -> Word {
-  var spelling = ""
-  for c in chars { spelling.push_char(c) }
+  var typed = ""
+  for c in chars { typed.push_char(c) }
+  spelling = english.with_apostrophe(typed)
   role = if chars.any(c => unicode.is_letter(c)) { english.role(spelling) } else { Role.filler }
   Word { spelling, key: variants.key(spelling), role }
 }
