@@ -14,6 +14,8 @@ table Token | is_term: Bool | may_start: Bool | may_link: Bool | may_end: Bool {
   up        | false         | false           | false          | true
   was       | false         | false           | false          | false
   never     | false         | false           | false          | false
+  out       | false         | false           | false          | true
+  five      | false         | true            | false          | false
 }
 
 // A review, as a list of clauses.
@@ -70,7 +72,19 @@ fn keys_in(draft: Draft, drafts: [Draft]) -> Set<Text> {
   keys
 }
 
-fn model_counts(drafts: [Draft], left_size: Int) -> Map<Text, (Size, Size)> {
+// A number after "out of" has no part in any phrase, so it may as well be a filler word.
+fn without_scales(clause: [Token]) -> List<Token> {
+  List.filled_by(clause.size, at => {
+    if clause[..=at].last_items(3) == [Token.out, Token.of, Token.five] {
+      Token.was
+    } else {
+      clause[at]
+    }
+  })
+}
+
+fn model_counts(written: [Draft], left_size: Int) -> Map<Text, (Size, Size)> {
+  drafts = written.map(draft => draft.map(clause => without_scales(clause)))
   var counts = Map<Text, (Size, Size)>()
   for at, draft in drafts {
     for key in keys_in(draft, drafts) {
@@ -83,9 +97,9 @@ fn model_counts(drafts: [Draft], left_size: Int) -> Map<Text, (Size, Size)> {
 }
 
 // The reviews quote parts of one saying, so that long phrases and ties are common.
-fn draw_drafts(seed: u64) -> List<Draft> {
+fn draw_drafts(seed: u64, opening: [Token]) -> List<Draft> {
   var rng = random.new(seed)
-  saying = List.filled_by(8, _ => Token.all[rng.below(Token.all.size)])
+  saying = opening + List.filled_by(8 - opening.size, _ => Token.all[rng.below(Token.all.size)])
   List.filled_by(2 + rng.below(8), _ => {
     List.filled_by(1 + rng.below(2), _ => {
       start = rng.below(saying.size)
@@ -102,7 +116,13 @@ fn expect_model_counts(drafts: [Draft]) {
 }
 
 test "the counts are those of a plain model" (seed: u64) {
-  for offset in 0..8 { expect_model_counts(draw_drafts(seed +% u64(offset))) }
+  for offset in 0..8 { expect_model_counts(draw_drafts(seed +% u64(offset), [])) }
+}
+
+test "so they are when some reviews have \"out of\" before a number" (seed: u64) {
+  for offset in 0..8 {
+    expect_model_counts(draw_drafts(seed +% u64(offset), [Token.out, Token.of, Token.five]))
+  }
 }
 
 test "a phrase needs a third of its words' reviews, not counting its first" {
