@@ -1,9 +1,6 @@
 # Notes
 
 ## Open questions about the spec
-- **Should ratings be understood?** They aren't. "Two out of five stars" counts for "five stars" if
-  that's a phrase, and "5 stars" and "1 star" both count for "star" unless somebody hyphenated them.
-  A number after "out of" could be kept from starting a phrase, and any other could start one.
 - **Should an `--ignore` that matches no term be reported?** It isn't. So `--ignore "The Salt Lantern"`
   quietly leaves "salt lantern" on the poster. It could print a warning.
 
@@ -20,6 +17,7 @@
    hides the negation or a small word in a hyphenated word is another term, as the rules below say.
 10. Leaving the apostrophe out of "wasn't", or another negation on the list below, changes nothing in
     the table or the poster.
+11. A number straight after "out of" never begins a term.
 
 ## Other rules that a user would notice
 - The shop puts each review in a group. The program doesn't guess who is an admirer.
@@ -42,6 +40,9 @@
   it, less one, have to be at least a third of the average for its words. Words that any reviewer
   hyphenated are a phrase too, except where that would take a negation from a term that it reaches, or
   where all of them are small words: "one-off" is a term, but "one off" doesn't count for it.
+- A number straight after "out of", with no punctuation or line break between, neither begins a phrase
+  nor adds to a phrase's reviews. It may be in figures, or a word from "one" to "ten". The words after
+  it count as usual. A hyphenated word, such as "5-star", "4-5" or "out-of", is outside this rule.
 - Of two phrases that overlap, the longer wins, then the more used, and then the earlier.
 - The negations are "not", "no", "never", "cannot", "neither", "nor", "hardly" and any word that ends
   in "n't". Each joins one term, and never crosses punctuation or a line break.

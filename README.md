@@ -29,6 +29,8 @@ for a wrong option or an unreadable file, and 3 if the output can't be written.
   "good", and "not funny or moving" for "moving". **Look over the `--table` before you print.**
 - **Missing apostrophes.** "Wasnt", "didnt" and the others that NOTES.md lists are read and shown as
   "wasn't" and "didn't". "Cant" and "wont" are always read so, even where the rare noun was meant.
+- **Ratings.** A number straight after "out of" never begins a term, so "two out of five stars" counts
+  for plain "stars", and so does "five out of five stars". Ratings are understood no further than this.
 - **Size.** A letter's area is in proportion to the number of reviews that use the term.
 - **Position** compares the shares of each group's reviews that use the term. To temper small counts,
   both shares are first raised by the weight of one review from each group. So with groups of equal

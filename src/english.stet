@@ -8,7 +8,8 @@ pub type Role =
   | negation  // It joins the term that follows it, as in "not funny".
   | filler    // It's too common to say anything about a book.
 
-const openers = word_set("nothing too well one two three four five six seven eight nine ten")
+const numbers = word_set("one two three four five six seven eight nine ten")
+const openers = word_set("nothing too well").union(numbers)
 const links = word_set("a an and at by for in it me my of on the to")
 const negations = word_set("cannot hardly neither never no nor not")
 const closers = word_set("away down off out over up")
@@ -64,6 +65,8 @@ pub fn role(spelling: Str) -> Role {
   is_common = fillers.has(word) or openers.has(word) or links.has(word) or negations.has(word)
   if is_common or word.size == 1 { :filler } else { :content }
 }
+
+pub fn is_number_word(spelling: Str) -> Bool { numbers.has(spelling) }
 
 // A negation reaches past these, as in "not a very good". It doesn't reach past "only" or "just".
 pub fn passes_negation(spelling: Str) -> Bool { softeners.has(spelling) }

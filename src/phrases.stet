@@ -70,12 +70,21 @@ fn joined_keys(run: [Word]) -> Text { run.map(word => word.key).join(" ") }
 
 pub fn has_content(run: [Word]) -> Bool { run.any(word => word.role == :content) }
 
-// Returns every run of words that's the right length for a phrase.
+// A number straight after "out of", as in "two out of five stars", isn't the rating that was given.
+fn is_top_of_scale(clause: [Word], at: Int) -> Bool {
+  at >= 2
+    and clause[at - 2].spelling == "out"
+    and clause[at - 1].spelling == "of"
+    and clause[at].is_number()
+}
+
+// Returns every run of words that's the right length for a phrase, and starts where one may.
 fn runs(clause: [Word]) -> List<Span> {
   claim every span in result { 0 <= span.start and span.end <= clause.size }
 
   var spans = List<Span>()
   for start in 0..clause.size {
+    if is_top_of_scale(clause, start) { continue }
     for end in start + 2..=min(start + max_phrase_words, clause.size) {
       if has_content(clause[start..end]) { spans.push(Span { start, end }) }
     }

@@ -10,6 +10,11 @@ pub type Word {
 }
   claim if english.may_be_passed(@spelling) { @role is not :content | :negation }
 
+// It's in figures, or is a word from "one" to "ten". A hyphenated word, even "4-5", isn't a number.
+pub fn Word.is_number(self) -> Bool {
+  english.is_number_word(@spelling) or not (has_letter(@spelling) or @spelling.has('-'))
+}
+
 // Words with no punctuation between them.
 pub type Clause = List<Word>
 
@@ -75,6 +80,7 @@ fn continues_word(chars: [Char], at: Int) -> Bool {
   is_letter_or_digit(chars[at]) or unicode.category(chars[at]) is :nonspacing_mark | :spacing_mark
 }
 
+fn has_letter(spelling: Str) -> Bool { spelling.chars.any(c => unicode.is_letter(c)) }
 fn is_letter_or_digit(c: Char) -> Bool { unicode.is_letter(c) or is_digit(c) }
 fn is_digit(c: Char) -> Bool { unicode.is_digit(c) or is_fraction(c) }
 fn is_fraction(c: Char) -> Bool { c is '¼'..='¾' | '⅐'..='⅞' }
@@ -89,6 +95,6 @@ fn word_of(chars: [Char]) -> Word {
   var typed = ""
   for c in chars { typed.push_char(c) }
   spelling = english.with_apostrophe(typed)
-  role = if chars.any(c => unicode.is_letter(c)) { english.role(spelling) } else { Role.filler }
+  role = if has_letter(spelling) { english.role(spelling) } else { Role.filler }
   Word { spelling, key: variants.key(spelling), role }
 }
