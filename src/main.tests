@@ -377,6 +377,29 @@ test "the top of a scale doesn't help to make a phrase, but other numbers do" wi
   })
 }
 
+fn warning(ignored: Str) -> Text { "--ignore \"{ignored}\" matches no term.\n" }
+
+test "an --ignore that matches no term is reported" with scenarios {
+  input = """
+    group,review
+    admirers,The Salt Lantern is funny.
+    admirers,I loved The Salt Lantern. Funny.
+    doubters,The Salt Lantern is flat.
+    """
+
+  stdout = """
+    term          reviews  admirers  doubters   lean
+    salt lantern        3         2         1  0.000
+
+    """
+
+  stderr = warning("The Salt Lantern")
+  with_tool(() => {
+    expect run_command("--table --ignore 'The Salt Lantern' --ignore funny", input: input)
+      == CommandResult { stdout, stderr }
+  })
+}
+
 // A thorough run damages this sample, so it has a little of everything.
 test "a spreadsheet of untidy reviews makes a poster" with scenarios {
   input = [
