@@ -1,4 +1,5 @@
 // These tests run the real main on a simulated machine.
+import shlex
 import server/scenarios { CommandResult, check_all_or_nothing, read_file, run_command, write_file }
 
 const few_reviews = """
@@ -397,6 +398,49 @@ test "an --ignore that matches no term is reported" with scenarios {
   with_tool(() => {
     expect run_command("--table --ignore 'The Salt Lantern' --ignore funny", input: input)
       == CommandResult { stdout, stderr }
+  })
+}
+
+// What may be given to --ignore, and whether it's a term of `few_reviews`.
+table Ignored | text: Str   | is_term: Bool {
+  common      | "plot"      | true
+  variant     | "PLOTS"     | true
+  rare        | "funny"     | true
+  unused      | "sea"       | false
+  negated     | "not warm"  | false
+  with_filler | "The story" | false
+  small_word  | "the"       | false
+  no_word     | "?"         | false
+  empty       | ""          | false
+}
+
+fn ignoring(list: [Ignored]) -> Text {
+  shlex.join(list.flat_map(ignored => ["--ignore", ignored.text]))
+}
+
+// A --min-reviews of 3 leaves out the rare term, and 4 leaves nothing to draw.
+test "an --ignore matches a term or is reported, never both" (list: [Ignored]) with scenarios {
+  command = "in.csv {each("", "--table")} --min-reviews {each(3, 4)}"
+  warnings = list.filter(it => not it.is_term).map(it => warning(it.text)).join("")
+  with_tool(() => {
+    quiet = run_command("{command} {ignoring(list.filter(it => it.is_term))}")
+    expect not quiet.stderr.contains("--ignore")
+    expect run_command("{command} {ignoring(list)}")
+      == CommandResult { ..quiet, stderr: warnings + quiet.stderr }
+  })
+}
+
+test "a word that's only used in a phrase matches no term" with scenarios {
+  input = "group,review\nadmirers,Salt lantern\ndoubters,Salt lantern\n"
+  with_tool(() => {
+    expect run_command("--table --ignore lantern", input: input).stderr == warning("lantern")
+  })
+}
+
+test "a warning is one line, even if the --ignore isn't" with scenarios {
+  with_tool(() => {
+    expect run_command("in.csv --table --ignore 'salt\nlantern'").stderr
+      == warning(`salt\x0alantern`)
   })
 }
 
