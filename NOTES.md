@@ -1,8 +1,7 @@
 # Notes
 
 ## Open questions about the spec
-- **Should an `--ignore` that matches no term be reported?** It isn't. So `--ignore "The Salt Lantern"`
-  quietly leaves "salt lantern" on the poster. It could print a warning.
+None.
 
 ## Rules that must always hold
 1. A review counts once for a term, however often it repeats it.
@@ -18,6 +17,7 @@
 10. Leaving the apostrophe out of "wasn't", or another negation on the list below, changes nothing in
     the table or the poster.
 11. A number straight after "out of" never begins a term.
+12. Every `--ignore` either matches a term or is reported, and never both.
 
 ## Other rules that a user would notice
 - The shop puts each review in a group. The program doesn't guess who is an admirer.
@@ -57,6 +57,9 @@
   too-long" from "not too long". Only "not-funny", with "not" right before the term, is folded with
   "not funny".
 - `--ignore` drops a term and its variants, but not the longer phrases that have it.
+- Each `--ignore` that matches no term gets one line on standard error, in the order given, even if it
+  repeats another or has no words. A term is still a match if it's too rare for `--min-reviews`, or if
+  another `--ignore` drops it too. The warning changes neither the output nor the exit code.
 - The type shrinks until every term fits, but the most used term stays at 32 pixels or more, even if
   smaller type would show more terms. If no size fits them all, it takes the one that shows the most,
   weighted by reviews.

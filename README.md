@@ -20,6 +20,9 @@ on standard error, and the first of them at the foot of the poster. A larger `--
 make room for more. `--help` has all the options. The exit code is 1 for a problem in the reviews, 2
 for a wrong option or an unreadable file, and 3 if the output can't be written.
 
+An `--ignore` that matches no term is reported on standard error, and the run goes on. Give the term
+as `--table` shows it: `--ignore "salt lantern"`, and not `--ignore "The Salt Lantern"`.
+
 ## How to read the poster
 - **Terms** are words and phrases. "Bored" and "boring" are one term, "slow burn" isn't also counted
   as "slow", and "not funny" isn't counted as "funny". By default, a term needs two reviews.

@@ -100,6 +100,12 @@ fn write(options: Options, output: Str, input: Input) {
   }
 }
 
+fn warn_of_unmatched(ignored: Str) {
+  // This escapes any line break, so that the warning is one line.
+  line = system.unquoted_line("--ignore \"{ignored}\" matches no term.")
+  io.print_error(line.unquoted())
+}
+
 fn run(options: Options) {
   input = read_input(options.file) catch e { fail Failure.read_failed("{e}") }
   groups = parse_groups(input, options)
@@ -108,6 +114,7 @@ fn run(options: Options) {
   }
 
   counted = terms.count(groups.left.reviews, groups.right.reviews)
+  for ignored in terms.unmatched(counted, options.ignore) { warn_of_unmatched(ignored) }
   used = terms.select(counted, options.min_reviews, options.ignore)
   if options.table {
     return write(options, report.term_table(groups, used), input)

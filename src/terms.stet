@@ -99,11 +99,20 @@ pub fn select(terms: [Term], min_reviews: Int, ignored: [Text]) -> List<Term> {
   terms.filter(term => term.reviews() >= min_reviews and not ignored_keys.has(term.key))
 }
 
-fn keys_of(texts: [Text]) -> List<Text> {
-  texts
-    .map(text => words.clauses(text).flat_map(clause => clause))
-    .filter(run => not run.is_empty())
-    .map(run => phrases.key_of(run))
+// Returns the ignored words and phrases that are a variant of none of the terms, in order.
+pub fn unmatched(terms: [Term], ignored: [Text]) -> List<Text> {
+  ignored.filter(text => {
+    key = key_of_text(text) else return true
+    not terms.any(term => term.key == key)
+  })
+}
+
+fn keys_of(texts: [Text]) -> List<Text> { texts.filter_map(text => key_of_text(text)) }
+
+// Returns none if the text has no words.
+fn key_of_text(text: Str) -> Text? {
+  run = words.clauses(text).flat_map(clause => clause)
+  if run.is_empty() { none } else { phrases.key_of(run) }
 }
 
 fn term_of(key: Str, label: Str, left: Tally, right: Tally) -> Term {
