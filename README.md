@@ -53,6 +53,10 @@ the runs that finish, and don't rule out a crash.
   small word such as "only". The piece counts as "not" and the words from that one on, whichever
   negation it was and whatever it passed. No plain term starts where a negation reaches, not even a
   phrase such as "well written". Words with a hyphen between them are one word here.
+- **Ratings.** No term starts at a word that was found to be a number straight after "out of". Finding
+  those is only tested.
+- **`--ignore`.** One is found to match no term if it would drop none by itself, with no
+  `--min-reviews`, and only then. Printing the warnings is only tested.
 - **Sides.** A term leans toward the group in which a larger share of reviews use it, and is even only
   if the shares are equal. A term that n reviews use leans by at most n / (n + 2), rounded up to a
   thousandth. Its middle is on the side that it leans to, and an even term is centered on the line.
@@ -72,8 +76,8 @@ the runs that finish, and don't rule out a crash.
 - Which words are small words, negations or passed by one. The tests draw reviews from every negation
   and every word that it passes. They also check that a negation joins nothing that it doesn't reach.
 - That a negation reads the same with no apostrophe. The tests draw reviews with each word on the list.
-- Which runs of words are phrases, and so where a negated term ends. The tests compare that with a
-  plain model.
+- Which runs of words are phrases, and so where a negated term ends, and that a number after "out of"
+  doesn't help to make one. The tests compare those with a plain model.
 - Which spelling is shown, and the exact lean.
 - That the packer finds room beside a term's own place, and that the best size of type is chosen.
 - That the command hands each step's result to the next, and that the SVG, its scales, the table and

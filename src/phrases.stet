@@ -81,6 +81,7 @@ fn is_top_of_scale(clause: [Word], at: Int) -> Bool {
 // Returns every run of words that's the right length for a phrase, and starts where one may.
 fn runs(clause: [Word]) -> List<Span> {
   claim every span in result { 0 <= span.start and span.end <= clause.size }
+  claim every span in result { not is_top_of_scale(clause, span.start) }
 
   var spans = List<Span>()
   for start in 0..clause.size {
@@ -135,6 +136,11 @@ pub fn Usage.cut(self, clause: [Word]) -> List<Span> {
     }
   }
 
+  // No term starts with a number that's straight after "out of".
+  claim every span in result {
+    if is_top_of_scale(clause, span.start) { not holds_content(clause, span.start, span.end) }
+  }
+
   var ends = @phrase_ends(clause)
   spec plain = ends
   attach_negations(clause, edit ends)
@@ -185,6 +191,9 @@ pub proof fn reached_word_is_negated(
 // wins, then the more used, and then the earlier.
 fn Usage.phrase_ends(self, clause: [Word]) -> List<Int> {
   claim are_ends(clause, result) and leaves_negations(clause, result)
+  claim every at, end in result {
+    if is_top_of_scale(clause, at) { end == at + 1 }
+  }
 
   candidates = runs(clause).filter(span => @is_phrase(clause[span.start..span.end]))
   found = candidates

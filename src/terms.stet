@@ -107,6 +107,17 @@ pub fn unmatched(terms: [Term], ignored: [Text]) -> List<Text> {
   })
 }
 
+// An ignored text is reported if it would drop no term, and only then.
+pub proof fn drops_a_term_or_is_reported(terms: [Term], ignored: [Text], text: Text) {
+  require ignored.has(text)
+
+  claim if unmatched(terms, ignored) returns reported {
+    if select(terms, 0, [text]) returns kept {
+      reported.has(text) == every term in terms { kept.has(term) }
+    }
+  }
+}
+
 fn keys_of(texts: [Text]) -> List<Text> { texts.filter_map(text => key_of_text(text)) }
 
 // Returns none if the text has no words.

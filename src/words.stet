@@ -9,6 +9,7 @@ pub type Word {
   pub readonly role: Role,
 }
   claim if english.may_be_passed(@spelling) { @role is not :content | :negation }
+  claim if @is_number() { @role is :opener | :filler }
 
 // It's in figures, or is a word from "one" to "ten". A hyphenated word, even "4-5", isn't a number.
 pub fn Word.is_number(self) -> Bool {
