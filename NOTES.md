@@ -1,7 +1,8 @@
 # Notes
 
 ## Open questions about the spec
-None.
+- Should `--terms` put the apostrophe back in a first wording such as "Couldnt put it down"? It's
+  shown as typed, as the list's rules say. So rule 10 covers what a wording matches, and not its label.
 
 ## Rules that must always hold
 1. A review counts once for a term, however often it repeats it.
@@ -10,14 +11,19 @@ None.
 4. No term overlaps another, or runs off the poster.
 5. Every term is either drawn or listed as not fitting.
 6. A term that more reviews use is never drawn in smaller type.
-7. The reviews are never overwritten by the output, unless the shell redirects it there.
-8. An occurrence that a negation reaches counts for the negated term, and never for the plain one.
+7. The reviews are never overwritten by the output, unless the shell redirects it there. Nor is the
+   file that `--terms` names.
+8. An occurrence that a negation reaches counts for the negated term, or for the line of the list that
+   has that negation as a wording, and never for the plain term.
 9. A review counts once for a negated term, in however many ways it words it. A wording that
    hides the negation or a small word in a hyphenated word is another term, as the rules below say.
 10. Leaving the apostrophe out of "wasn't", or another negation on the list below, changes nothing in
     the table or the poster.
 11. A number straight after "out of" never begins a term.
 12. Every `--ignore` either matches a term or is reported, and never both.
+13. A review counts once for a listed term, however many of its wordings it uses, and those words
+    count for no other term.
+14. Reordering the list's lines changes nothing in the table or the poster.
 
 ## Other rules that a user would notice
 - The shop puts each review in a group. The program doesn't guess who is an admirer.
@@ -33,11 +39,12 @@ None.
   -ly, -er and irregular verbs aren't. Folding goes by spelling, with no dictionary, so it misses a few
   ("menus", "wolves", "freed"), and joins a few that differ ("past" and "paste", "Mary" and "Marie").
 - A curly quote, a prime, ´ or ` is read as an apostrophe.
-- A term is shown in lower case, in the spelling that the most reviews use. A tie goes to the shorter.
+- A term that isn't listed is shown in lower case, in the spelling that the most reviews use. A tie
+  goes to the shorter.
 - Filler words, negations, numbers and single ASCII letters aren't terms by themselves.
 - A number is one word, even with a point, a comma, a slash or a fraction, as in "2.5", "1/5" or "4½".
-- A phrase has two to four words, and doesn't cross punctuation or a line break. The reviews that use
-  it, less one, have to be at least a third of the average for its words. Words that any reviewer
+- A detected phrase has two to four words, and doesn't cross punctuation or a line break. The reviews
+  that use it, less one, have to be at least a third of the average for its words. Words that a review
   hyphenated are a phrase too, except where that would take a negation from a term that it reaches, or
   where all of them are small words: "one-off" is a term, but "one off" doesn't count for it.
 - A number straight after "out of", with no punctuation or line break between, neither begins a phrase
@@ -68,3 +75,33 @@ None.
 - If no term has enough reviews, no poster is written, and the exit code is 1.
 - `--out` replaces an existing file, all or nothing. If the reviews come through a pipe, it replaces
   only an earlier poster or table, or an empty file, since any other may have fed the pipe.
+
+### The list that `--terms` names
+- Each line is one term, with its wordings between bars. Blank lines are skipped, and so are those that
+  begin with `#`, even after spaces. A line ends at any kind of line break.
+- The term is shown as its first wording is typed, even if no review uses that one, and is sorted as
+  if in lower case. `--min-reviews` goes by the joined count.
+- A wording matches whole words and their variants. It may have any length, and small words anywhere.
+- Between two of its words, a review may have the wording's own punctuation, all of it, or none. Spaces
+  and the punctuation at a wording's ends make no difference. No wording crosses a line break.
+- A wording of several words, hyphenated or not, is kept whole wherever it matches, and beats a
+  detected phrase. Of two that overlap, the one with more words wins, and then the earlier in the
+  review. The parts of a hyphenated word count as words there. Phrases are detected as without the list.
+- A wording of one word takes nothing out of a phrase.
+- A hyphenated wording has the limits of a hyphenated word: "one-off" doesn't match "one off", and
+  "never-ending" doesn't match "never ending". "Not-funny" is the wording "not funny".
+- The negations of a line's wordings are one negated term, shown as the most reviews word it, in lower
+  case and with no punctuation. If "too long" is listed, "not too long" is its negation, and so is
+  apart from "not long".
+- A wording that begins with a negation matches every way of negating the same words, and those count
+  for its own line. Where a review negates them, the words that it reaches are kept whole if they're
+  several. They alone give its length and its place, when it overlaps another.
+- `--ignore` with any of a line's wordings drops its term, and with the negation of any, its negated
+  term. Neither drops the other.
+- Each wording that's never counted, plain or negated, gets one line on standard error, in the list's
+  order, before those for `--ignore`. One that's typed twice alike on its line is reported once.
+  `--min-reviews` and `--ignore` make no difference to that.
+- A list is refused, with exit code 2 and its first line at fault, for a wording that's empty, has no
+  word that could be a term, has a negation after its start, or is a variant of one on an earlier line,
+  whatever their punctuation. So is a line with a wording and any way of negating it, even
+  `very funny | not funny`. The list is checked before the reviews are read.
