@@ -45,7 +45,7 @@ as `--table` shows it: `--ignore "salt lantern"`, and not `--ignore "The Salt La
 The proofs start from each review's words, and end at the point where each term is drawn. They cover
 the runs that finish, and don't rule out a crash.
 
-- **Counts.** Each word lands in exactly one piece of its clause, such as a phrase or a single word,
+- **Counts.** Each word lands in exactly one piece of its review, such as a phrase or a single word,
   and only a whole piece is counted. A term's counts are the numbers of each group's reviews that have
   it as a piece, however often they repeat it. Every piece that isn't all small words is a term, and
   no term is listed twice. Only `--min-reviews` and `--ignore` drop one.

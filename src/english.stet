@@ -7,6 +7,7 @@ pub type Role =
   | closer    // It can end a phrase, as in "gave up".
   | negation  // It joins the term that follows it, as in "not funny".
   | filler    // It's too common to say anything about a book.
+  | mark      // It's punctuation or a line break, which no phrase or negation crosses.
 
 const numbers = word_set("one two three four five six seven eight nine ten")
 const openers = word_set("nothing too well").union(numbers)

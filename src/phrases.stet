@@ -1,7 +1,7 @@
-// Detects the words that belong together, and cuts a clause into phrases and single words.
+// Detects the words that belong together, and cuts a review into phrases and single words.
 import ./english
 import ./tally { Tally }
-import ./words { Clause, Word }
+import ./words { Word }
 
 part proofs/phrases
 
@@ -10,20 +10,18 @@ const max_phrase_words = 4
 // How all the reviews use words and runs of words, by their keys.
 pub type Usage { tally: Tally, hyphenated: Set<Text> }
 
-pub fn Usage.of(reviews: [List<Clause>]) -> Usage {
+pub fn Usage.of(reviews: [List<Word>]) -> Usage {
   var tally = Tally(), hyphenated = Set<Text>()
   for review in reviews {
     var used = List<Text>()
-    for clause in review {
-      for word in clause {
-        if word.role == :content { used.push(word.key) }
-        if word.spelling.has('-') { hyphenated.add(word.key) }
-      }
+    for word in review {
+      if word.role == :content { used.push(word.key) }
+      if word.role != :mark and word.spelling.has('-') { hyphenated.add(word.key) }
+    }
 
-      for span in runs(clause) {
-        run = clause[span.start..span.end]
-        if has_phrase_shape(run) { used.push(joined_keys(run)) }
-      }
+    for span in runs(review) {
+      run = review[span.start..span.end]
+      if has_phrase_shape(run) { used.push(joined_keys(run)) }
     }
 
     tally.add_review(used)
@@ -32,27 +30,27 @@ pub fn Usage.of(reviews: [List<Clause>]) -> Usage {
   Usage { tally, hyphenated }
 }
 
-// The words of a clause from `start`, up to but not including `end`.
+// The words of a review from `start`, up to but not including `end`.
 pub data Span { start: Int, end: Int } where start < end
 
 // A negation passes this word, by itself or as half of a pair such as "find it".
-spec fn is_passed(clause: [Word], at: Int) -> Bool {
-  0 <= at < clause.size
-    and (english.passes_negation(clause[at].spelling)
-      or is_pair(clause, at)
-      or is_pair(clause, at - 1))
+spec fn is_passed(review: [Word], at: Int) -> Bool {
+  0 <= at < review.size
+    and (english.passes_negation(review[at].spelling)
+      or is_pair(review, at)
+      or is_pair(review, at - 1))
 }
 
-spec fn is_pair(clause: [Word], at: Int) -> Bool {
-  0 <= at < clause.size - 1
-    and english.pair_passes_negation(clause[at].spelling, clause[at + 1].spelling)
+spec fn is_pair(review: [Word], at: Int) -> Bool {
+  0 <= at < review.size - 1
+    and english.pair_passes_negation(review[at].spelling, review[at + 1].spelling)
 }
 
 // The word at `negation` is one, and it passes every word on the way to `target`.
-spec fn reaches(clause: [Word], negation: Int, target: Int) -> Bool {
-  0 <= negation < target < clause.size
-    and clause[negation].role == :negation
-    and every at in negation + 1..target { is_passed(clause, at) }
+spec fn reaches(review: [Word], negation: Int, target: Int) -> Bool {
+  0 <= negation < target < review.size
+    and review[negation].role == :negation
+    and every at in negation + 1..target { is_passed(review, at) }
 }
 
 // All the ways of negating a term share a key, so "wasn't very funny" is a variant of "not funny".
@@ -71,23 +69,25 @@ fn joined_keys(run: [Word]) -> Text { run.map(word => word.key).join(" ") }
 pub fn has_content(run: [Word]) -> Bool { run.any(word => word.role == :content) }
 
 // A number straight after "out of", as in "two out of five stars", isn't the rating that was given.
-fn is_top_of_scale(clause: [Word], at: Int) -> Bool {
+fn is_top_of_scale(review: [Word], at: Int) -> Bool {
   at >= 2
-    and clause[at - 2].spelling == "out"
-    and clause[at - 1].spelling == "of"
-    and clause[at].is_number()
+    and review[at - 2].spelling == "out"
+    and review[at - 1].spelling == "of"
+    and review[at].is_number()
 }
 
-// Returns every run of words that's the right length for a phrase, and starts where one may.
-fn runs(clause: [Word]) -> List<Span> {
-  claim every span in result { 0 <= span.start and span.end <= clause.size }
-  claim every span in result { not is_top_of_scale(clause, span.start) }
+// Returns every run of words that's the right length for a phrase, starts where one may, and
+// crosses no mark.
+fn runs(review: [Word]) -> List<Span> {
+  claim every span in result { 0 <= span.start and span.end <= review.size }
+  claim every span in result { not is_top_of_scale(review, span.start) }
 
   var spans = List<Span>()
-  for start in 0..clause.size {
-    if is_top_of_scale(clause, start) { continue }
-    for end in start + 2..=min(start + max_phrase_words, clause.size) {
-      if has_content(clause[start..end]) { spans.push(Span { start, end }) }
+  for start in 0..review.size {
+    if review[start].role == :mark or is_top_of_scale(review, start) { continue }
+    for end in start + 2..=min(start + max_phrase_words, review.size) {
+      if review[end - 1].role == :mark { break }
+      if has_content(review[start..end]) { spans.push(Span { start, end }) }
     }
   }
 
@@ -110,52 +110,52 @@ fn Usage.is_phrase(self, run: [Word]) -> Bool {
   3 * (@tally.count(key) - 1) * word_counts.size >= word_counts.sum()
 }
 
-spec fn holds_content(clause: [Word], start: Int, end: Int) -> Bool {
-  any at, word in clause { start <= at < end and word.role == :content }
+spec fn holds_content(review: [Word], start: Int, end: Int) -> Bool {
+  any at, word in review { start <= at < end and word.role == :content }
 }
 
-// Returns the clause's phrases and leftover words, in order.
-pub fn Usage.cut(self, clause: [Word]) -> List<Span> {
+// Returns the review's phrases and leftover words, in order.
+pub fn Usage.cut(self, review: [Word]) -> List<Span> {
   // Each word is in exactly one piece, so one that's in a phrase is in nothing else.
-  claim every at in 0..clause.size { result.count(span => span.start <= at < span.end) == 1 }
-  claim every span in result { 0 <= span.start and span.end <= clause.size }
+  claim every at in 0..review.size { result.count(span => span.start <= at < span.end) == 1 }
+  claim every span in result { 0 <= span.start and span.end <= review.size }
 
   // A word that a negation reaches is in the piece that starts with that negation.
   claim every span in result {
-    every negation in 0..clause.size {
+    every negation in 0..review.size {
       every at in span.start..span.end {
-        if reaches(clause, negation, at) and clause[at].role == :content { span.start == negation }
+        if reaches(review, negation, at) and review[at].role == :content { span.start == negation }
       }
     }
   }
 
   // No plain term starts where a negation reaches, not even a phrase such as "well written".
   claim every span in result {
-    if clause[span.start].role != :negation and holds_content(clause, span.start, span.end) {
-      every negation in 0..span.start { not reaches(clause, negation, span.start) }
+    if review[span.start].role != :negation and holds_content(review, span.start, span.end) {
+      every negation in 0..span.start { not reaches(review, negation, span.start) }
     }
   }
 
   // No term starts with a number that's straight after "out of".
   claim every span in result {
-    if is_top_of_scale(clause, span.start) { not holds_content(clause, span.start, span.end) }
+    if is_top_of_scale(review, span.start) { not holds_content(review, span.start, span.end) }
   }
 
-  var ends = @phrase_ends(clause)
+  var ends = @phrase_ends(review)
   spec plain = ends
-  attach_negations(clause, edit ends)
+  attach_negations(review, edit ends)
   var spans = List<Span>(), start = 0
-  while start < clause.size {
-    invariant every at in 0..clause.size {
+  while start < review.size {
+    invariant every at in 0..review.size {
       spans.count(span => span.start <= at < span.end) == if at < start { 1 } else { 0 }
     }
 
     invariant every piece in spans { 0 <= piece.start < start and piece.end == ends[piece.start] }
 
     // The walk lands on each negation that reaches a term, and from there jumps past that term.
-    invariant every negation in 0..clause.size {
-      every target in 0..clause.size {
-        if reaches_term(clause, plain, negation, target) {
+    invariant every negation in 0..review.size {
+      every target in 0..review.size {
+        if reaches_term(review, plain, negation, target) {
           not (negation < start <= target)
             and every piece in spans { not (negation < piece.start <= target) }
         }
@@ -174,38 +174,38 @@ pub fn Usage.cut(self, clause: [Word]) -> List<Span> {
 // counts for the plain term, and neither the negation nor the words between make a difference.
 pub proof fn reached_word_is_negated(
   usage: Usage,
-  clause: [Word],
+  review: [Word],
   span: Span,
   negation: Int,
   at: Int,
 ) {
-  require reaches(clause, negation, at) and clause[at].role == :content
-  require usage.cut(clause).has(span) and span.start <= at < span.end
+  require reaches(review, negation, at) and review[at].role == :content
+  require usage.cut(review).has(span) and span.start <= at < span.end
 
-  claim if key_of(clause[span.start..span.end]) returns key {
-    key == "not {joined_keys(clause[at..span.end])}"
+  claim if key_of(review[span.start..span.end]) returns key {
+    key == "not {joined_keys(review[at..span.end])}"
   }
 }
 
 // Returns where the piece that starts at each word ends. Of two phrases that overlap, the longer
 // wins, then the more used, and then the earlier.
-fn Usage.phrase_ends(self, clause: [Word]) -> List<Int> {
-  claim are_ends(clause, result) and leaves_negations(clause, result)
+fn Usage.phrase_ends(self, review: [Word]) -> List<Int> {
+  claim are_ends(review, result) and leaves_negations(review, result)
   claim every at, end in result {
-    if is_top_of_scale(clause, at) { end == at + 1 }
+    if is_top_of_scale(review, at) { end == at + 1 }
   }
 
-  candidates = runs(clause).filter(span => @is_phrase(clause[span.start..span.end]))
+  candidates = runs(review).filter(span => @is_phrase(review[span.start..span.end]))
   found = candidates
-    .filter(span => not takes_negation(clause, span, candidates))
+    .filter(span => not takes_negation(review, span, candidates))
     .sorted_by(
-      span => (span.start - span.end, -@tally.count(joined_keys(clause[span.start..span.end])))
+      span => (span.start - span.end, -@tally.count(joined_keys(review[span.start..span.end])))
     )
 
-  var ends = List.filled_by(clause.size, at => at + 1)
-  var is_absorbed = List.filled(clause.size, false)
+  var ends = List.filled_by(review.size, at => at + 1)
+  var is_absorbed = List.filled(review.size, false)
   for span in found {
-    invariant are_ends(clause, ends)
+    invariant are_ends(review, ends)
     invariant every start, end in ends { end == start + 1 or found.has(Span { start, end }) }
 
     if is_absorbed[span.start..span.end].has(true) { continue }
@@ -215,13 +215,13 @@ fn Usage.phrase_ends(self, clause: [Word]) -> List<Int> {
 
   // A term is a content word or one of the candidates, so a phrase with its negation was dropped.
   prove every span in found {
-    candidates.has(span) and spares_negations(clause, span, candidates)
+    candidates.has(span) and spares_negations(review, span, candidates)
   }
 
-  prove every negation in 0..clause.size {
-    every target in 0..clause.size {
-      if reaches_term(clause, ends, negation, target) {
-        (clause[target].role == :content
+  prove every negation in 0..review.size {
+    every target in 0..review.size {
+      if reaches_term(review, ends, negation, target) {
+        (review[target].role == :content
             or candidates.has(Span { start: target, end: ends[target] }))
           and every span in found { not (span.start <= negation < span.end) }
       }
@@ -233,14 +233,14 @@ fn Usage.phrase_ends(self, clause: [Word]) -> List<Int> {
 
 // Words that somebody hyphenated may include a negation, as "slow-but-not" does. They aren't a
 // phrase where that negation reaches a term, which may be a word or one of the `candidates`.
-fn takes_negation(clause: [Word], span: Span, candidates: [Span]) -> Bool {
-  proved require 0 <= span.start and span.end <= clause.size
-  claim result or spares_negations(clause, span, candidates)
+fn takes_negation(review: [Word], span: Span, candidates: [Span]) -> Bool {
+  proved require 0 <= span.start and span.end <= review.size
+  claim result or spares_negations(review, span, candidates)
 
   for at in span.start..span.end {
-    if clause[at].role != :negation { continue }
-    reached = reach(clause, at)
-    if clause.get(reached)?.role == :content { return true }
+    if review[at].role != :negation { continue }
+    reached = reach(review, at)
+    if review.get(reached)?.role == :content { return true }
     if candidates.any(other => at < other.start <= reached) { return true }
   }
 
@@ -249,24 +249,24 @@ fn takes_negation(clause: [Word], span: Span, candidates: [Span]) -> Bool {
 
 // Extends each negation over the term that follows it, however few reviews do the same. Otherwise
 // "not funny" would count as a vote for "funny".
-fn attach_negations(clause: [Word], edit ends: [Int]) {
-  proved require are_ends(clause, ends) and leaves_negations(clause, ends)
-  claim are_ends(clause, ends)
-  claim every at, word in clause { word.role == :negation or ends[at] == (old ends)[at] }
-  claim every negation in 0..clause.size {
-    every target in 0..clause.size {
-      if reaches_term(clause, old ends, negation, target) {
+fn attach_negations(review: [Word], edit ends: [Int]) {
+  proved require are_ends(review, ends) and leaves_negations(review, ends)
+  claim are_ends(review, ends)
+  claim every at, word in review { word.role == :negation or ends[at] == (old ends)[at] }
+  claim every negation in 0..review.size {
+    every target in 0..review.size {
+      if reaches_term(review, old ends, negation, target) {
         is_free(ends, negation) and target < ends[negation]
       }
     }
   }
 
-  for start, word in clause {
-    invariant are_ends(clause, ends)
+  for start, word in review {
+    invariant are_ends(review, ends)
 
-    invariant every negation in 0..clause.size {
-      every target in 0..clause.size {
-        if reaches_term(clause, old ends, negation, target) {
+    invariant every negation in 0..review.size {
+      every target in 0..review.size {
+        if reaches_term(review, old ends, negation, target) {
           is_free(ends, negation) and (negation >= start or target < ends[negation])
         }
       }
@@ -275,8 +275,8 @@ fn attach_negations(clause: [Word], edit ends: [Int]) {
     if word.role != :negation { continue }
 
     // The term may be a phrase that starts with a word that's passed, as "too long" does.
-    for next in start + 1..=min(reach(clause, start), clause.size - 1) {
-      if has_content(clause[next..ends[next]]) {
+    for next in start + 1..=min(reach(review, start), review.size - 1) {
+      if has_content(review[next..ends[next]]) {
         ends[start] = ends[next]
         break
       }
@@ -284,20 +284,20 @@ fn attach_negations(clause: [Word], edit ends: [Int]) {
   }
 }
 
-// Returns the position of the first word that the negation at `start` doesn't pass, or the clause's
+// Returns the position of the first word that the negation at `start` doesn't pass, or the review's
 // size if it passes them all.
-fn reach(clause: [Word], start: Int) -> Int {
-  proved require 0 <= start < clause.size and clause[start].role == :negation
-  claim start < result <= clause.size and not is_passed(clause, result)
-  claim every at in start + 1..result { is_passed(clause, at) }
+fn reach(review: [Word], start: Int) -> Int {
+  proved require 0 <= start < review.size and review[start].role == :negation
+  claim start < result <= review.size and not is_passed(review, result)
+  claim every at in start + 1..result { is_passed(review, at) }
 
   var at = start + 1
-  while clause.get(at) is some(word) {
-    invariant start < at <= clause.size and not is_pair(clause, at - 1)
+  while review.get(at) is some(word) {
+    invariant start < at <= review.size and not is_pair(review, at - 1)
 
     if english.passes_negation(word.spelling) {
       at += 1
-    } else if clause.get(at + 1) is some(next)
+    } else if review.get(at + 1) is some(next)
         and english.pair_passes_negation(word.spelling, next.spelling) {
       at += 2
     } else {

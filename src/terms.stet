@@ -2,7 +2,7 @@
 import ./lean { Lean, Share, full_lean }
 import ./phrases { Usage }
 import ./tally { Tally }
-import ./words { Clause, Word }
+import ./words { Word }
 
 pub data Term {
   key: Text,    // What all of its variants share.
@@ -122,7 +122,7 @@ fn keys_of(texts: [Text]) -> List<Text> { texts.filter_map(text => key_of_text(t
 
 // Returns none if the text has no words.
 fn key_of_text(text: Str) -> Text? {
-  run = words.clauses(text).flat_map(clause => clause)
+  run = words.without_marks(words.split(text))
   if run.is_empty() { none } else { phrases.key_of(run) }
 }
 
@@ -144,44 +144,36 @@ fn term_of(key: Str, label: Str, left: Tally, right: Tally) -> Term {
 
 // Returns the mentions in each of the left group's reviews, and then in each of the right's.
 fn mentions_by_review(left_reviews: [Text], right_reviews: [Text]) -> List<List<Mention>> {
-  spec parsed = clauses_by_review(left_reviews, right_reviews)
+  spec parsed = words_by_review(left_reviews, right_reviews)
   claim result.size == parsed.size
   claim every at, review in parsed { result[at] == mentions(review, Usage.of(parsed)) }
 
-  reviews = clauses_by_review(left_reviews, right_reviews)
+  reviews = words_by_review(left_reviews, right_reviews)
   usage = Usage.of(reviews)
   reviews.map(review => mentions(review, usage))
 }
 
-fn clauses_by_review(left_reviews: [Text], right_reviews: [Text]) -> List<List<Clause>> {
+fn words_by_review(left_reviews: [Text], right_reviews: [Text]) -> List<List<Word>> {
   claim result.size == left_reviews.size + right_reviews.size
-  claim every at, review in left_reviews { result[at] == words.clauses(review) }
-  claim every at, review in right_reviews {
-    result[left_reviews.size + at] == words.clauses(review)
-  }
+  claim every at, review in left_reviews { result[at] == words.split(review) }
+  claim every at, review in right_reviews { result[left_reviews.size + at] == words.split(review) }
 
-  (left_reviews + right_reviews).map(review => words.clauses(review))
+  (left_reviews + right_reviews).map(review => words.split(review))
 }
 
-fn mentions(review: [Clause], usage: Usage) -> List<Mention> {
+fn mentions(review: [Word], usage: Usage) -> List<Mention> {
   // Only a whole piece is a mention, so a word inside a phrase or a negated term isn't one.
   claim every mention in result {
-    any clause in review {
-      any span in usage.cut(clause) { mention_of(clause[span.start..span.end]) == mention }
-    }
+    any span in usage.cut(review) { mention_of(review[span.start..span.end]) == mention }
   }
 
-  claim every clause in review {
-    every span in usage.cut(clause) {
-      if mention_of(clause[span.start..span.end]) is some(mention) { result.has(mention) }
-    }
+  claim every span in usage.cut(review) {
+    if mention_of(review[span.start..span.end]) is some(mention) { result.has(mention) }
   }
 
   var found = List<Mention>()
-  for clause in review {
-    for span in usage.cut(clause) {
-      if mention_of(clause[span.start..span.end]) is some(mention) { found.push(mention) }
-    }
+  for span in usage.cut(review) {
+    if mention_of(review[span.start..span.end]) is some(mention) { found.push(mention) }
   }
 
   found

@@ -240,7 +240,7 @@ test "the order of the reviews changes nothing" (left: Drafts, right: Drafts) {
 }
 
 test "each occurrence of a word is in exactly one term" (drafts: [List<Token>]) {
-  reviews = drafts.map(tokens => words.clauses(review_of(tokens)))
+  reviews = drafts.map(tokens => words.split(review_of(tokens)))
   usage = Usage.of(reviews)
   for at, review in reviews {
     spelled = mentions(review, usage).map(mention => mention.spelling).join(" ")
@@ -431,5 +431,5 @@ test "a longer or hyphenated word gains no apostrophe" {
 
 test "nor does any other word" {
   word = each("want", "went", "pant", "font", "mightnt", "darent", "cánt", "im", "thats")
-  expect words.clauses(word)[0].map(it => it.spelling) == [word]
+  expect words.split(word).map(it => it.spelling) == [word]
 }

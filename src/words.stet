@@ -1,11 +1,12 @@
-// Splits a review into words.
+// Splits a review into words, and the marks between them.
 import unicode
 import ./english { Role }
 import ./variants
 
+// A word, or else all the punctuation and line breaks between two words, without the spaces.
 pub type Word {
   pub readonly spelling: Text,  // In lower case, as it would be shown.
-  pub readonly key: Text,       // The same for all of its variants.
+  pub readonly key: Text,       // The same for all of its variants. A mark has none.
   pub readonly role: Role,
 }
   claim if english.may_be_passed(@spelling) { @role is not :content | :negation }
@@ -13,29 +14,30 @@ pub type Word {
 
 // It's in figures, or is a word from "one" to "ten". A hyphenated word, even "4-5", isn't a number.
 pub fn Word.is_number(self) -> Bool {
-  english.is_number_word(@spelling) or not (has_letter(@spelling) or @spelling.has('-'))
+  @role != :mark
+    and (english.is_number_word(@spelling) or not (has_letter(@spelling) or @spelling.has('-')))
 }
 
-// Words with no punctuation between them.
-pub type Clause = List<Word>
-
-pub fn clauses(review: Str) -> List<Clause> {
+// Returns the words, with a mark wherever there's more than a space between two of them.
+pub fn split(review: Str) -> List<Word> {
   chars = normalize(review)
-  var found = List<Clause>(), clause = List<Word>(), at = 0
+  var found = List<Word>(), marks = "", at = 0
   while at < chars.size {
     end = word_end(chars, at)
     if end > at {
-      clause.push(word_of(chars[at..end]))
+      if not marks.is_empty() { found.push(mark_of(replace(edit marks, ""))) }
+      found.push(word_of(chars[at..end]))
       at = end
     } else {
-      if ends_clause(chars[at]) and not clause.is_empty() { found.push(replace(edit clause, [])) }
+      if is_mark(chars[at]) and not found.is_empty() { marks.push_char(chars[at]) }
       at += 1
     }
   }
 
-  if not clause.is_empty() { found.push(clause) }
   found
 }
+
+pub fn without_marks(run: [Word]) -> List<Word> { run.filter(word => word.role != :mark) }
 
 // Removes the differences that depend on how a review was typed.
 fn normalize(review: Str) -> List<Char> {
@@ -87,7 +89,7 @@ fn is_digit(c: Char) -> Bool { unicode.is_digit(c) or is_fraction(c) }
 fn is_fraction(c: Char) -> Bool { c is '¼'..='¾' | '⅐'..='⅞' }
 
 // A line break counts, since it often stands in for a full stop in a short review.
-fn ends_clause(c: Char) -> Bool { is_line_break(c) or not c.is_space() }
+fn is_mark(c: Char) -> Bool { is_line_break(c) or not c.is_space() }
 
 // Text that's pasted from a word processor or an old spreadsheet has other breaks than a line feed.
 fn is_line_break(c: Char) -> Bool { c is '\n'..='\r' | '\u{85}' | '\u{2028}' | '\u{2029}' }
@@ -99,3 +101,5 @@ fn word_of(chars: [Char]) -> Word {
   role = if has_letter(spelling) { english.role(spelling) } else { Role.filler }
   Word { spelling, key: variants.key(spelling), role }
 }
+
+fn mark_of(take spelling: Text) -> Word { Word { spelling, key: "", role: :mark } }

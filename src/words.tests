@@ -1,22 +1,22 @@
-// Returns the words, with a bar between clauses.
-fn split(review: Str) -> Text {
-  clauses(review).map(clause => clause.map(word => word.spelling).join(" ")).join(" | ")
+// Returns the words, with a bar for each mark.
+fn shown(review: Str) -> Text {
+  split(review).map(word => if word.role == :mark { "|" } else { word.spelling[..] }).join(" ")
 }
 
-expect split("") == ""
-expect split("?! … 🙂") == ""
-expect split("WARM,  funny\tand wise.\nRead it\nnow") == "warm | funny and wise | read it | now"
-expect split("A page-turner--I couldn’t stop - ever") == "a page-turner | i couldn't stop | ever"
-expect split("'The sisters' house'") == "the sisters | house"
-expect split("Cliche\u{301} ﬁnale, beau\u{ad}tiful") == "cliché finale | beautiful"
+expect shown("") == ""
+expect shown("?! … 🙂") == ""
+expect shown("WARM,  funny\tand wise.\nRead it\nnow") == "warm | funny and wise | read it | now"
+expect shown("A page-turner--I couldn’t stop - ever") == "a page-turner | i couldn't stop | ever"
+expect shown("'The sisters' house'") == "the sisters | house"
+expect shown("Cliche\u{301} ﬁnale, beau\u{ad}tiful") == "cliché finale | beautiful"
 
-expect split("3.5/5, ４½ or 1,000. Book 2.Dull,3. 4.")
+expect shown("3.5/5, ４½ or 1,000. Book 2.Dull,3. 4.")
   == "3.5/5 | 4½ or 1,000 | book 2 | dull | 3 | 4"
 
-expect split("Отличная книга! अच्छी किताब") == "отличная книга | अच्छी किताब"
+expect shown("Отличная книга! अच्छी किताब") == "отличная книга | अच्छी किताब"
 
 test "a number isn't a term by itself" {
-  expect clauses("300 pages")[0].map(word => word.role) == [Role.filler, Role.content]
+  expect split("300 pages").map(word => word.role) == [Role.filler, Role.content]
 }
 
 // The curly quotes, the accent keys, the prime, and their modifier and full-width forms.
@@ -31,12 +31,23 @@ table Keystroke | text: Str {
 
 test "a review reads the same, whichever key stood in for the apostrophe" (keys: [Keystroke]) {
   review = keys.map(key => key.text).join("")
-  expect split(review.replace("'", "{each(apostrophes.char_list())}")) == split(review)
+  expect shown(review.replace("'", "{each(apostrophes.char_list())}")) == shown(review)
 }
 
 test "no word is empty or holds a space" (review: Text) {
-  for clause in clauses(review) {
-    expect not clause.is_empty()
-    expect clause.all(word => not word.spelling.is_empty() and not word.spelling.has(' '))
+  expect split(review).all(word => not word.spelling.is_empty() and not word.spelling.has(' '))
+}
+
+test "a mark has a word on each side" (review: Text) {
+  found = split(review)
+  for at, word in found {
+    if word.role == :mark {
+      expect 0 < at < found.size - 1 and found[at + 1].role != :mark
+    }
   }
+}
+
+test "a mark is all that's between two words, but for the spaces" {
+  expect split("(Mr. & Mrs.\nLee - 5!)").map(word => word.spelling)
+    == ["mr", ".&", "mrs", ".\n", "lee", "-", "5"]
 }

@@ -1,16 +1,16 @@
-// What the steps of cutting a clause tell each other, to prove that a negation keeps its term.
+// What the steps of cutting a review tell each other, to prove that a negation keeps its term.
 part of phrases
 
 // `ends` has, for each word, the end of the piece that would start there.
-spec fn are_ends(clause: [Word], ends: [Int]) -> Bool {
-  ends.size == clause.size and every at, end in ends { at < end <= clause.size }
+spec fn are_ends(review: [Word], ends: [Int]) -> Bool {
+  ends.size == review.size and every at, end in ends { at < end <= review.size }
 }
 
 // The negation reaches the start of a term, which is a content word or a phrase.
-spec fn reaches_term(clause: [Word], ends: [Int], negation: Int, target: Int) -> Bool {
-  reaches(clause, negation, target)
+spec fn reaches_term(review: [Word], ends: [Int], negation: Int, target: Int) -> Bool {
+  reaches(review, negation, target)
     and target < ends.size
-    and holds_content(clause, target, ends[target])
+    and holds_content(review, target, ends[target])
 }
 
 // No piece that starts before this word runs over it.
@@ -19,10 +19,10 @@ spec fn is_free(ends: [Int], at: Int) -> Bool {
 }
 
 // No phrase includes a negation that reaches a term.
-spec fn leaves_negations(clause: [Word], ends: [Int]) -> Bool {
+spec fn leaves_negations(review: [Word], ends: [Int]) -> Bool {
   every negation, end in ends {
-    every target in 0..clause.size {
-      if reaches_term(clause, ends, negation, target) {
+    every target in 0..review.size {
+      if reaches_term(review, ends, negation, target) {
         is_free(ends, negation) and end == negation + 1
       }
     }
@@ -30,11 +30,11 @@ spec fn leaves_negations(clause: [Word], ends: [Int]) -> Bool {
 }
 
 // The span has no negation that reaches a content word or one of the `candidates`.
-spec fn spares_negations(clause: [Word], span: Span, candidates: [Span]) -> Bool {
+spec fn spares_negations(review: [Word], span: Span, candidates: [Span]) -> Bool {
   every negation in span.start..span.end {
-    every target in 0..clause.size {
-      if reaches(clause, negation, target) {
-        clause[target].role != :content and every other in candidates { other.start != target }
+    every target in 0..review.size {
+      if reaches(review, negation, target) {
+        review[target].role != :content and every other in candidates { other.start != target }
       }
     }
   }
