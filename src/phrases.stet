@@ -64,6 +64,14 @@ pub fn key_of(run: [Word]) -> Text {
   "not {joined_keys(run[reach(run, 0)..])}"
 }
 
+// Returns each key that a negation of these words may have. A negation passes the "feel" of "feel
+// good" but not of "feel-good", so there are two for either.
+pub fn keys_of_negations(run: [Word]) -> List<Text> {
+  negated = words.split("not {run.map(word => word.spelling).join(" ").replace("-", " ")}")
+  parts = joined_keys(run).split(' ').list()
+  List.filled_by(reach(negated, 0), passed => "not {parts[passed..].join(" ")}")
+}
+
 fn joined_keys(run: [Word]) -> Text { run.map(word => word.key).join(" ") }
 
 pub fn has_content(run: [Word]) -> Bool { run.any(word => word.role == :content) }

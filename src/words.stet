@@ -39,6 +39,16 @@ pub fn split(review: Str) -> List<Word> {
 
 pub fn without_marks(run: [Word]) -> List<Word> { run.filter(word => word.role != :mark) }
 
+// Splits a text at every kind of line break.
+pub fn lines(text: Str) -> List<Text> {
+  var found = List<Text>(), line = ""
+  for c in text.replace("\r\n", "\n").chars {
+    if is_line_break(c) { found.push(replace(edit line, "")) } else { line.push_char(c) }
+  }
+
+  found + [line]
+}
+
 // Removes the differences that depend on how a review was typed.
 fn normalize(review: Str) -> List<Char> {
   // The acute accent is replaced first, since NFKC would make it a space and a mark.

@@ -1,0 +1,72 @@
+// The shop's list of terms. Each line is one term, and gives the wordings that count for it.
+import unicode
+import ./phrases
+import ./words { Word }
+
+// The wordings that are variants of each other, which all have to be on one line.
+data Entry {
+  line_number: Int,
+  label: Text,  // The line's first wording.
+}
+
+pub type TermList { entries: Map<Text, Entry> = Map() }
+
+pub fn TermList.new() -> TermList { TermList {} }
+
+pub type Fault =
+  | empty_wording
+  | no_term_word(Text)
+  | late_negation(Text)
+  | on_earlier_line(Text)
+  | with_negation(wording: Text, negation: Text)
+
+pub data Problem { line_number: Int, fault: Fault }
+
+pub fn Problem.message(self) -> Text {
+  reason: Text = match @fault {
+    :empty_wording => "a wording is empty"
+    :no_term_word(wording) => "\"{wording}\" has no word that could be a term by itself"
+    :late_negation(wording) => "\"{wording}\" has a negation that isn't at its start"
+    :on_earlier_line(wording) => "\"{wording}\" or a variant of it is on an earlier line"
+    :with_negation(wording, negation) => "\"{negation}\" is a negation of \"{wording}\""
+  }
+
+  "line {@line_number}: {reason}"
+}
+
+pub fn parse(text: Str) -> TermList {
+  var list = TermList()
+  for at, line in words.lines(text.trim_prefix("\u{feff}")) {
+    typed = unicode.trim(line)
+    if typed.is_empty() or typed.starts_with("#") { continue }
+    line_number = at + 1
+    list.add_line(typed, line_number) catch fault { fail Problem { line_number, fault } }
+  }
+
+  list
+}
+
+data Wording { text: Text, key: Text, said: List<Word> }
+
+fn read_wording(text: Str) -> Wording {
+  if text.is_empty() { fail Fault.empty_wording }
+  said = words.without_marks(words.split(text))
+  if not phrases.has_content(said) { fail Fault.no_term_word(text) }
+  if said[1..].any(word => word.role == :negation) { fail Fault.late_negation(text) }
+  Wording { text, key: phrases.key_of(said), said }
+}
+
+fn TermList.add_line(edit self, line: Str, line_number: Int) {
+  wordings = line.split('|').list().map(text => read_wording(unicode.trim(text)))
+  for wording in wordings {
+    edit entry = @entries.get_or_insert(wording.key, Entry { line_number, label: wordings[0].text })
+    if entry.line_number != line_number { fail Fault.on_earlier_line(wording.text) }
+  }
+
+  texts = Map.of(wordings, wording => (wording.key, wording.text))
+  for wording in wordings {
+    for key in phrases.keys_of_negations(wording.said) {
+      if texts.get(key) is some(negation) { fail Fault.with_negation(wording.text, negation) }
+    }
+  }
+}
