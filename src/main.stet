@@ -7,11 +7,14 @@ import ./layout
 import ./poster
 import ./report
 import ./reviews
+import ./term_list { TermList }
 import ./terms
 
-// The program changes no file but by one save, and only once that's known to spare the reviews.
+// The program changes no file but by one save, and only once that's known to spare the reviews
+// and the list of terms.
 claim never uses files except [files.read, io.save_or_print]
 claim before io.save_or_print(_, _) { last overwrite_risk returned none }
+claim before io.save_or_print(_, _) { last out_is_the_list returned false }
 
 type Positive = Int where it >= 1, "has to be at least 1"
 
@@ -29,12 +32,14 @@ data Options {
   review_column: Text = "review",     // the column that has each review's text
   min_reviews: Positive = 2,          // leave out terms that fewer reviews use
   ignore: List<Text>,                 // leave out this term and its variants
+  terms: cli.File?,                   // a list of terms, one to a line, with | between wordings
 }
 
 Options is cli.Cli {
   file as "FILE",
   out as "-o --out",
   ignore as "--ignore TERM",
+  terms as "--terms FILE",
   left as "--left GROUP",
   right as "--right GROUP",
   group_column as "--group-column NAME",
@@ -63,6 +68,20 @@ fn read_input(file: cli.File?) -> Input {
 
   redirected = io.open_stdin() else return Input { bytes: io.read_stdin(), source: none }
   Input { bytes: redirected.read_all(), source: redirected.stat() }
+}
+
+fn out_is_the_list(options: Options) -> Bool {
+  (some(out), some(list)) = (options.out, options.terms) else return false
+  io.is_same_file(out.path(), list.path()) catch e { fail Failure.write_failed("{e}") }
+}
+
+fn read_list(file: cli.File?) -> TermList {
+  named = file else return TermList()
+  bytes = io.reader(named.path()).read_all() catch e { fail Failure.read_failed("{e}") }
+  text = bytes.utf8() else fail Failure.bad_option("the list of terms isn't UTF-8 text")
+  term_list.parse(text) catch problem {
+    fail Failure.bad_option("the list of terms, {problem.message()}")
+  }
 }
 
 fn parse_groups(input: Input, options: Options) -> reviews.Groups {
@@ -107,15 +126,17 @@ fn warn_of_unmatched(ignored: Str) {
 }
 
 fn run(options: Options) {
+  list = read_list(options.terms)
+  if out_is_the_list(options) { fail Failure.bad_option("--out is the list of terms") }
   input = read_input(options.file) catch e { fail Failure.read_failed("{e}") }
   groups = parse_groups(input, options)
   if groups.skipped > 0 {
     io.print_error("Skipped {groups.skipped.with_noun("row", "rows")}: blank, or in neither group.")
   }
 
-  counted = terms.count(groups.left.reviews, groups.right.reviews)
-  for ignored in terms.unmatched(counted, options.ignore) { warn_of_unmatched(ignored) }
-  used = terms.select(counted, options.min_reviews, options.ignore)
+  counted = terms.count(groups.left.reviews, groups.right.reviews, list)
+  for ignored in terms.unmatched(counted, options.ignore, list) { warn_of_unmatched(ignored) }
+  used = terms.select(counted, options.min_reviews, options.ignore, list)
   if options.table {
     return write(options, report.term_table(groups, used), input)
   }

@@ -610,3 +610,68 @@ test "a poster that can't be saved is reported" with scenarios {
 test "whatever fails, no part of a poster is left" with scenarios {
   with_tool(() => check_all_or_nothing("in.csv -o out.svg"))
 }
+
+// Runs the command on these reviews, with this list of terms.
+fn run_with_list(options: Str, list: [u8], input: Str = few_reviews) -> CommandResult {
+  write_file("terms.txt", list)
+  run_command("--terms terms.txt {options}", input: input)
+}
+
+test "an empty list changes nothing" with scenarios {
+  options = each("", "--table", "--ignore plot --ignore sea", "--min-reviews 9")
+  with_tool(() => {
+    expect run_with_list(options, each("", "# None yet\n\n")) == run_command("in.csv {options}")
+  })
+}
+
+test "a listed term is drawn as it's typed, and needs only the joined count" with scenarios {
+  input = "group,review\nadmirers,Witty.\ndoubters,Droll.\n"
+  with_tool(() => {
+    result = run_with_list("", "Wit & <Humour> | witty | droll", input)
+    expect result.stdout.contains(">Wit &amp; &lt;Humour&gt;</text>")
+    expect result.stderr.ends_with("Drew 1 of 1 term.\n")
+  })
+}
+
+test "an --ignore matches a listed term by any of its wordings" with scenarios {
+  with_tool(() => {
+    result = run_with_list("--table --ignore cosy --ignore 'not cosy'", "warm | cosy")
+    expect result.stderr.lines().filter(line => line.starts_with("--ignore"))
+      == warning("not cosy").lines()
+    expect not result.stdout.contains("warm")
+  })
+}
+
+test "a wrong list is refused, with nothing written" with scenarios {
+  input = """
+    group,review
+    admirers,Funny.
+    admirers,Witty.
+    doubters,Not funny.
+    doubters,Dull.
+    """
+
+  options = each("--table", "-o out.svg")
+  with_tool(() => {
+    expect run_with_list(
+      options,
+      "funny | witty\n\n# Slow ones\nboring | dull\nslow | Bored\n",
+      input,
+    ) == refusal(2, "the list of terms, line 5: \"Bored\" or a variant of it is on an earlier line")
+    expect run_with_list(options, "dull\nfunny | witty | hardly witty\n", input)
+      == refusal(2, "the list of terms, line 2: \"hardly witty\" is a negation of \"witty\"")
+    expect run_with_list(options, [0xff], input) == refusal(2, "the list of terms isn't UTF-8 text")
+    expect run_command("in.csv --terms x {options}") == refusal(2, "\"x\": no such file or folder")
+    expect read_file("out.svg") is none
+  })
+}
+
+test "the list isn't overwritten" with scenarios {
+  with_tool(() => {
+    write_file("terms.txt", "warm")
+    expect run_command(
+      "in.csv --terms terms.txt -o ./terms.txt {each("", "--table", "--min-reviews 9")}"
+    ) == refusal(2, "--out is the list of terms")
+    expect read_file("terms.txt") == "warm"
+  })
+}

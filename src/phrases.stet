@@ -64,6 +64,16 @@ pub fn key_of(run: [Word]) -> Text {
   "not {joined_keys(run[reach(run, 0)..])}"
 }
 
+// Returns the key of each term that this may be a negation of, the longest first. "Not too long"
+// may negate "too long" or "long", and "not-funny" negates "funny".
+pub fn keys_negated_by(run: [Word]) -> List<Text> {
+  if run[0].role != :negation {
+    return if joined_keys(run).strip_prefix("not ") is some(key) { [key] } else { [] }
+  }
+
+  List.filled_by(min(reach(run, 0), run.size - 1), passed => key_of(run[1 + passed..]))
+}
+
 // Returns each key that a negation of these words may have. A negation passes the "feel" of "feel
 // good" but not of "feel-good", so there are two for either.
 pub fn keys_of_negations(run: [Word]) -> List<Text> {

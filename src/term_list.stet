@@ -13,6 +13,29 @@ pub type TermList { entries: Map<Text, Entry> = Map() }
 
 pub fn TermList.new() -> TermList { TermList {} }
 
+// The term that the list gives to some words.
+pub data Listing {
+  key: Text,     // This has a bar, so it's never the key of a term that isn't listed.
+  label: Text?,  // This is none for a line's negated term, which is shown as the reviews word it.
+}
+
+// Returns none unless the whole piece is a wording or its negation. A wording that begins with a
+// negation is found first, so it counts for its own line.
+pub fn TermList.find(self, piece: [Word]) -> Listing? {
+  if @entries.is_empty() { return none }
+  if @entries.get(phrases.key_of(piece)) is some(entry) {
+    return Listing { key: "|{entry.label}", label: entry.label }
+  }
+
+  for key in phrases.keys_negated_by(piece) {
+    if @entries.get(key) is some(entry) {
+      return Listing { key: "not |{entry.label}", label: none }
+    }
+  }
+
+  none
+}
+
 pub type Fault =
   | empty_wording
   | no_term_word(Text)

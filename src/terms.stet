@@ -1,12 +1,14 @@
 // Finds the terms in two groups' reviews, and counts the reviews that use each.
+import unicode
 import ./lean { Lean, Share, full_lean }
 import ./phrases { Usage }
 import ./tally { Tally }
+import ./term_list { TermList }
 import ./words { Word }
 
 pub data Term {
   key: Text,    // What all of its variants share.
-  label: Text,  // The variant that the most reviews use.
+  label: Text,  // The list's first wording, or else the variant that the most reviews use.
   left: Size,   // How many of the left group's reviews use it.
   right: Size,
   lean: Lean,
@@ -49,10 +51,14 @@ spec fn has_no_repeats(terms: [Term]) -> Bool {
 }
 
 // Returns every term, with the most used first.
-pub fn count(left_reviews: [Text], right_reviews: [Text]) -> List<Term> {
+pub fn count(
+  left_reviews: [Text],
+  right_reviews: [Text],
+  list: TermList = TermList(),
+) -> List<Term> {
   require not left_reviews.is_empty() and not right_reviews.is_empty()
 
-  spec said = mentions_by_review(left_reviews, right_reviews)
+  spec said = mentions_by_review(left_reviews, right_reviews, list)
 
   // A term's counts are the numbers of each group's reviews that mention it.
   claim every term in result {
@@ -60,7 +66,7 @@ pub fn count(left_reviews: [Text], right_reviews: [Text]) -> List<Term> {
       and term.right == reviews_using(said[left_reviews.size..], term.key)
   }
 
-  // Whatever is mentioned is a term, and only one. Each term is shown as some review words it.
+  // Whatever is mentioned is a term, and only one. Each term is shown as some mention spells it.
   claim every review in said {
     every mention in review { result.any(term => term.key == mention.key) }
   }
@@ -77,53 +83,65 @@ pub fn count(left_reviews: [Text], right_reviews: [Text]) -> List<Term> {
 
   claim is_most_used_first(result)
 
-  mentioned = mentions_by_review(left_reviews, right_reviews)
+  mentioned = mentions_by_review(left_reviews, right_reviews, list)
   left = tally_keys(mentioned[..left_reviews.size])
   right = tally_keys(mentioned[left_reviews.size..])
   terms = labels(mentioned).entry_list().map(entry => term_of(entry.key, entry.value, left, right))
-  terms.sorted_by(term => (-term.reviews(), term.label[..]))
+  terms.sorted_by(term => (-term.reviews(), unicode.lower(term.label)))
 }
 
-// Drops the terms that too few reviews use, and those that are variants of an ignored word or
-// phrase.
-pub fn select(terms: [Term], min_reviews: Int, ignored: [Text]) -> List<Term> {
+// Drops the terms that too few reviews use, and those that an ignored word or phrase would count
+// for.
+pub fn select(
+  terms: [Term],
+  min_reviews: Int,
+  ignored: [Text],
+  list: TermList = TermList(),
+) -> List<Term> {
   claim every term in result { terms.has(term) and term.reviews() >= min_reviews }
   claim every term in terms {
-    if term.reviews() >= min_reviews { result.has(term) != keys_of(ignored).has(term.key) }
+    if term.reviews() >= min_reviews { result.has(term) != keys_of(ignored, list).has(term.key) }
   }
 
   claim if is_most_used_first(terms) { is_most_used_first(result) }
   claim if has_no_repeats(terms) { has_no_repeats(result) }
 
-  ignored_keys = keys_of(ignored)
+  ignored_keys = keys_of(ignored, list)
   terms.filter(term => term.reviews() >= min_reviews and not ignored_keys.has(term.key))
 }
 
-// Returns the ignored words and phrases that are a variant of none of the terms, in order.
-pub fn unmatched(terms: [Term], ignored: [Text]) -> List<Text> {
+// Returns the ignored words and phrases that would count for none of the terms, in order.
+pub fn unmatched(terms: [Term], ignored: [Text], list: TermList) -> List<Text> {
   ignored.filter(text => {
-    key = key_of_text(text) else return true
+    key = key_of_text(text, list) else return true
     not terms.any(term => term.key == key)
   })
 }
 
 // An ignored text is reported if it would drop no term, and only then.
-pub proof fn drops_a_term_or_is_reported(terms: [Term], ignored: [Text], text: Text) {
+pub proof fn drops_a_term_or_is_reported(
+  terms: [Term],
+  ignored: [Text],
+  text: Text,
+  list: TermList,
+) {
   require ignored.has(text)
 
-  claim if unmatched(terms, ignored) returns reported {
-    if select(terms, 0, [text]) returns kept {
+  claim if unmatched(terms, ignored, list) returns reported {
+    if select(terms, 0, [text], list) returns kept {
       reported.has(text) == every term in terms { kept.has(term) }
     }
   }
 }
 
-fn keys_of(texts: [Text]) -> List<Text> { texts.filter_map(text => key_of_text(text)) }
+fn keys_of(texts: [Text], list: TermList) -> List<Text> {
+  texts.filter_map(text => key_of_text(text, list))
+}
 
 // Returns none if the text has no words.
-fn key_of_text(text: Str) -> Text? {
+fn key_of_text(text: Str, list: TermList) -> Text? {
   run = words.without_marks(words.split(text))
-  if run.is_empty() { none } else { phrases.key_of(run) }
+  if run.is_empty() { none } else { mention_in(run, list).key }
 }
 
 fn term_of(key: Str, label: Str, left: Tally, right: Tally) -> Term {
@@ -143,14 +161,18 @@ fn term_of(key: Str, label: Str, left: Tally, right: Tally) -> Term {
 }
 
 // Returns the mentions in each of the left group's reviews, and then in each of the right's.
-fn mentions_by_review(left_reviews: [Text], right_reviews: [Text]) -> List<List<Mention>> {
+fn mentions_by_review(
+  left_reviews: [Text],
+  right_reviews: [Text],
+  list: TermList,
+) -> List<List<Mention>> {
   spec parsed = words_by_review(left_reviews, right_reviews)
   claim result.size == parsed.size
-  claim every at, review in parsed { result[at] == mentions(review, Usage.of(parsed)) }
+  claim every at, review in parsed { result[at] == mentions(review, Usage.of(parsed), list) }
 
   reviews = words_by_review(left_reviews, right_reviews)
   usage = Usage.of(reviews)
-  reviews.map(review => mentions(review, usage))
+  reviews.map(review => mentions(review, usage, list))
 }
 
 fn words_by_review(left_reviews: [Text], right_reviews: [Text]) -> List<List<Word>> {
@@ -161,30 +183,38 @@ fn words_by_review(left_reviews: [Text], right_reviews: [Text]) -> List<List<Wor
   (left_reviews + right_reviews).map(review => words.split(review))
 }
 
-fn mentions(review: [Word], usage: Usage) -> List<Mention> {
+fn mentions(review: [Word], usage: Usage, list: TermList) -> List<Mention> {
   // Only a whole piece is a mention, so a word inside a phrase or a negated term isn't one.
   claim every mention in result {
-    any span in usage.cut(review) { mention_of(review[span.start..span.end]) == mention }
+    any span in usage.cut(review) { mention_of(review[span.start..span.end], list) == mention }
   }
 
   claim every span in usage.cut(review) {
-    if mention_of(review[span.start..span.end]) is some(mention) { result.has(mention) }
+    if mention_of(review[span.start..span.end], list) is some(mention) { result.has(mention) }
   }
 
   var found = List<Mention>()
   for span in usage.cut(review) {
-    if mention_of(review[span.start..span.end]) is some(mention) { found.push(mention) }
+    if mention_of(review[span.start..span.end], list) is some(mention) { found.push(mention) }
   }
 
   found
 }
 
-fn mention_of(piece: [Word]) -> Mention? {
+fn mention_of(piece: [Word], list: TermList) -> Mention? {
   claim (result is not none) == any word in piece { word.role == :content }
-  claim if result is some(mention) { mention.key == phrases.key_of(piece) }
+  claim if result is some(mention) {
+    mention.key == (list.find(piece)?.key else phrases.key_of(piece))
+  }
 
   if not phrases.has_content(piece) { return none }
-  Mention { key: phrases.key_of(piece), spelling: piece.map(word => word.spelling).join(" ") }
+  mention_in(piece, list)
+}
+
+fn mention_in(piece: [Word], list: TermList) -> Mention {
+  spelling = piece.map(word => word.spelling).join(" ")
+  listing = list.find(piece) else return Mention { key: phrases.key_of(piece), spelling }
+  Mention { key: listing.key, spelling: listing.label else spelling }
 }
 
 fn tally_keys(reviews: [List<Mention>]) -> Tally {

@@ -243,7 +243,7 @@ test "each occurrence of a word is in exactly one term" (drafts: [List<Token>]) 
   reviews = drafts.map(tokens => words.split(review_of(tokens)))
   usage = Usage.of(reviews)
   for at, review in reviews {
-    spelled = mentions(review, usage).map(mention => mention.spelling).join(" ")
+    spelled = mentions(review, usage, TermList()).map(mention => mention.spelling).join(" ")
     for token in [Token.slow, Token.burn, Token.plot] {
       expect spelled.count(token.name) == drafts[at].count(other => other == token)
     }
@@ -432,4 +432,56 @@ test "a longer or hyphenated word gains no apostrophe" {
 test "nor does any other word" {
   word = each("want", "went", "pant", "font", "mightnt", "darent", "cánt", "im", "thats")
   expect words.split(word).map(it => it.spelling) == [word]
+}
+
+// Returns each term with its counts, for a list of terms.
+fn listed(list: Str, left: [Text], right: [Text], ignored: [Text] = []) -> Text {
+  parsed = term_list.parse(list) catch problem { panic("{problem.message()}") }
+  select(count(left, right, parsed), 1, ignored, parsed)
+    .map(term => "{term.label} {term.left}:{term.right}")
+    .join(", ")
+}
+
+test "a line's wordings are one term, shown as the first is typed" {
+  expect listed("So LOVELY! | beautiful | gorgeous", ["Beautiful. Gorgeous."], ["Gorgeous"])
+    == "So LOVELY! 1:1"
+}
+
+test "a listed term is sorted as if in lower case" {
+  expect listed("Zany\nÉlan\nApt", ["Zany, élan, warm, apt"], ["Ébloui"])
+    == "Apt 1:0, warm 1:0, Zany 1:0, ébloui 0:1, Élan 1:0"
+}
+
+test "a wording of one word takes nothing out of a phrase or a hyphenated word" {
+  expect listed("slow | sluggish", ["Slow burn", "Slow-burning"], ["Sluggish", "Slowed"])
+    == "slow 0:2, slow burn 2:0"
+}
+
+test "a small word doesn't count for a wording that it only stems like" {
+  expect listed("willing | keen", ["I will"], ["Keen"]) == "willing 0:1"
+}
+
+test "the negations of a line's wordings are one term, apart from the plain one" (denial: Denial) {
+  doubts = ["{denial.text()} gorgeous. Not-beautiful.", "Not beautiful", "Not beautiful"]
+  expect listed("Gorgeous | beautiful", ["Beautiful"], doubts) == "not beautiful 0:3, Gorgeous 1:0"
+}
+
+test "a negated wording counts for its own line, however it's negated" (a: Denial, b: Denial) {
+  list = "funny | witty\nDull | {a.text()} funny"
+  expect listed(list, ["Funny", "Not dull"], ["{b.text()} funny", "Not-funny", "Not witty"])
+    == "Dull 0:2, funny 1:0, not dull 1:0, not witty 0:1"
+}
+
+test "a line that begins with a negated wording is apart from another's negated term" {
+  expect listed("funny | witty\nNot funny", ["Not witty"], ["Hardly funny"])
+    == "Not funny 0:1, not witty 1:0"
+}
+
+test "ignoring any wording drops its term, and ignoring its negation drops the negated term" {
+  list = "Gorgeous | beautiful | lovely | not ugly"
+  praise: List<Text> = ["Beautiful", "Never ugly"]
+  doubt: List<Text> = ["Not gorgeous"]
+  expect listed(list, praise, doubt, [each("gorgeous", "LOVELY!", "hardly ugly")])
+    == "not gorgeous 0:1"
+  expect listed(list, praise, doubt, ["isn't very lovely"]) == "Gorgeous 2:0"
 }

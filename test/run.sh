@@ -38,6 +38,24 @@ gunzip < in.gz | "$PROGRAM" -o in.gz 2> err || code=$?
 test "$code" = 2
 gunzip < in.gz | cmp - kept.csv
 
+# Nor is the list of terms, by any of its names.
+echo 'Warm | kind' > terms.txt
+ln -s terms.txt soft.svg
+ln terms.txt hard.svg
+for out in terms.txt soft.svg hard.svg; do
+  code=0
+  "$PROGRAM" in.csv --terms terms.txt -o $out 2> err || code=$?
+  test "$code" = 2
+  grep -q 'is the list of terms' err
+  grep -qx 'Warm | kind' $out
+done
+
+# The list may come through a pipe, but a folder isn't one.
+cat terms.txt | "$PROGRAM" in.csv --terms /dev/stdin --table 2> err | grep -q '^Warm '
+code=0
+"$PROGRAM" in.csv --terms . 2> err || code=$?
+test "$code" = 2
+
 # An output that's a pipe isn't read, since that would wait forever.
 cat in.csv | "$PROGRAM" -o /dev/stdout | cmp - out
 
