@@ -675,3 +675,92 @@ test "the list isn't overwritten" with scenarios {
     expect read_file("terms.txt") == "warm"
   })
 }
+
+test "a listed phrase is taken out of a longer one, but a listed word isn't" with scenarios {
+  list = "slow burn\nslow | sluggish\n"
+  input = """
+    group,review
+    admirers,A slow burn.
+    admirers,Slow-burning love story.
+    admirers,Love story.
+    admirers,A love story.
+    doubters,Slow burn romance.
+    doubters,Slow burn romance.
+    doubters,Sluggish.
+    doubters,Slow.
+    """
+
+  stdout = """
+    term        reviews  admirers  doubters    lean
+    slow burn         4         2         2   0.000
+    love story        3         3         0  -0.429
+    romance           2         0         2   0.334
+    slow              2         0         2   0.334
+
+    """
+
+  with_tool(() => {
+    expect run_with_list("--table --min-reviews 1", list, input) == CommandResult { stdout }
+  })
+}
+
+test "a negated wording counts for its own line" with scenarios {
+  list = """
+    Unputdownable | couldn't put it down | didn't want it to end
+    funny | witty
+    dull | not funny
+    """
+
+  input = """
+    group,review
+    admirers,I didn't want it to end.
+    admirers,Never wanted it to end. Unputdownable.
+    admirers,Couldnt put it down.
+    admirers,Witty.
+    doubters,I put it down.
+    doubters,I didn't find it funny.
+    doubters,Dull. Not funny.
+    doubters,Not witty.
+    """
+
+  stdout = """
+    term           reviews  admirers  doubters    lean
+    Unputdownable        3         3         0  -0.429
+    dull                 2         0         2   0.334
+    funny                1         1         0  -0.200
+    not witty            1         0         1   0.200
+    put it down          1         0         1   0.200
+
+    """
+
+  with_tool(() => {
+    expect run_with_list("--table --min-reviews 1", list, input) == CommandResult { stdout }
+  })
+}
+
+test "a list leaves the top of a scale alone, and is ignored by any wording" with scenarios {
+  list = "Five Stars | 5 stars\nbeautiful | gorgeous\n"
+  input = """
+    group,review
+    admirers,Five stars.
+    admirers,5 stars. Gorgeous.
+    admirers,Five-star prose.
+    doubters,Two out of five stars.
+    doubters,"Beautiful, but 2 out of 5 stars."
+    doubters,Not gorgeous.
+    """
+
+  stdout = """
+    term          reviews  admirers  doubters    lean
+    Five Stars          3         3         0  -0.429
+    stars               2         0         2   0.334
+    not gorgeous        1         0         1   0.200
+    prose               1         1         0  -0.200
+
+    """
+
+  with_tool(() => {
+    expect run_with_list("--table --min-reviews 1 --ignore gorgeous", list, input)
+      == CommandResult { stdout }
+  })
+}

@@ -132,8 +132,11 @@ spec fn holds_content(review: [Word], start: Int, end: Int) -> Bool {
   any at, word in review { start <= at < end and word.role == :content }
 }
 
-// Returns the review's phrases and leftover words, in order.
-pub fn Usage.cut(self, review: [Word]) -> List<Span> {
+// Returns the review's phrases and leftover words, in order. `listed` has the places where the
+// shop's wordings match, with the strongest first.
+pub fn Usage.cut(self, review: [Word], listed: [Span]) -> List<Span> {
+  proved require every span in listed { 0 <= span.start and span.end <= review.size }
+
   // Each word is in exactly one piece, so one that's in a phrase is in nothing else.
   claim every at in 0..review.size { result.count(span => span.start <= at < span.end) == 1 }
   claim every span in result { 0 <= span.start and span.end <= review.size }
@@ -159,7 +162,7 @@ pub fn Usage.cut(self, review: [Word]) -> List<Span> {
     if is_top_of_scale(review, span.start) { not holds_content(review, span.start, span.end) }
   }
 
-  var ends = @phrase_ends(review)
+  var ends = @phrase_ends(review, listed)
   spec plain = ends
   attach_negations(review, edit ends)
   var spans = List<Span>(), start = 0
@@ -193,32 +196,36 @@ pub fn Usage.cut(self, review: [Word]) -> List<Span> {
 pub proof fn reached_word_is_negated(
   usage: Usage,
   review: [Word],
+  listed: [Span],
   span: Span,
   negation: Int,
   at: Int,
 ) {
   require reaches(review, negation, at) and review[at].role == :content
-  require usage.cut(review).has(span) and span.start <= at < span.end
+  require every other in listed { 0 <= other.start and other.end <= review.size }
+  require usage.cut(review, listed).has(span) and span.start <= at < span.end
 
   claim if key_of(review[span.start..span.end]) returns key {
     key == "not {joined_keys(review[at..span.end])}"
   }
 }
 
-// Returns where the piece that starts at each word ends. Of two phrases that overlap, the longer
-// wins, then the more used, and then the earlier.
-fn Usage.phrase_ends(self, review: [Word]) -> List<Int> {
+// Returns where the piece that starts at each word ends. A listed wording beats a detected phrase.
+// Of two detected phrases that overlap, the longer wins, then the more used, and then the earlier.
+fn Usage.phrase_ends(self, review: [Word], listed: [Span]) -> List<Int> {
+  proved require every span in listed { 0 <= span.start and span.end <= review.size }
   claim are_ends(review, result) and leaves_negations(review, result)
   claim every at, end in result {
     if is_top_of_scale(review, at) { end == at + 1 }
   }
 
-  candidates = runs(review).filter(span => @is_phrase(review[span.start..span.end]))
-  found = candidates
-    .filter(span => not takes_negation(review, span, candidates))
+  detected = runs(review)
+    .filter(span => @is_phrase(review[span.start..span.end]))
     .sorted_by(
       span => (span.start - span.end, -@tally.count(joined_keys(review[span.start..span.end])))
     )
+  candidates = listed.filter(span => not is_top_of_scale(review, span.start)) + detected
+  found = candidates.filter(span => not takes_negation(review, span, candidates))
 
   var ends = List.filled_by(review.size, at => at + 1)
   var is_absorbed = List.filled(review.size, false)
@@ -304,7 +311,7 @@ fn attach_negations(review: [Word], edit ends: [Int]) {
 
 // Returns the position of the first word that the negation at `start` doesn't pass, or the review's
 // size if it passes them all.
-fn reach(review: [Word], start: Int) -> Int {
+pub fn reach(review: [Word], start: Int) -> Int {
   proved require 0 <= start < review.size and review[start].role == :negation
   claim start < result <= review.size and not is_passed(review, result)
   claim every at in start + 1..result { is_passed(review, at) }

@@ -1,6 +1,6 @@
 // The shop's list of terms. Each line is one term, and gives the wordings that count for it.
 import unicode
-import ./phrases
+import ./phrases { Span }
 import ./words { Word }
 
 // The wordings that are variants of each other, which all have to be on one line.
@@ -9,7 +9,10 @@ data Entry {
   label: Text,  // The line's first wording.
 }
 
-pub type TermList { entries: Map<Text, Entry> = Map() }
+pub type TermList {
+  entries: Map<Text, Entry> = Map(),
+  sorted_keys: List<Text> = [],  // The keys of the entries.
+}
 
 pub fn TermList.new() -> TermList { TermList {} }
 
@@ -34,6 +37,41 @@ pub fn TermList.find(self, piece: [Word]) -> Listing? {
   }
 
   none
+}
+
+// Returns each place where a wording of several words matches, the longest first and then the
+// earliest. For a wording that begins with a negation, those are the words that the negation
+// reaches.
+pub fn TermList.matches(self, review: [Word]) -> List<Span> {
+  claim every span in result { 0 <= span.start and span.end <= review.size }
+
+  if @entries.is_empty() { return [] }
+  var found = List<(Int, Span)>()
+  for start, word in review {
+    is_negated = word.role == :negation
+    first = if is_negated { phrases.reach(review, start) } else { start }
+    var key: Text = if is_negated { "not " } else { "" }
+    for last in first..review.size {
+      if review[last].role == :mark { break }
+      key.add(review[last].key)
+      if @entries.has(key) and phrases.has_content(review[first..=last]) and length(key) > 1 {
+        found.push((length(key), Span { start: first, end: last + 1 }))
+      }
+
+      key.add(" ")
+      if not @has_key_that_begins(key) { break }
+    }
+  }
+
+  found.sorted_by(((size, span)) => (-size, span.start)).map(((_, span)) => span)
+}
+
+// The parts of a hyphenated word count, so that all of a wording's variants are equally long.
+fn length(key: Str) -> Int { key.trim_prefix("not ").split(' ').count() }
+
+fn TermList.has_key_that_begins(self, prefix: Str) -> Bool {
+  next = @sorted_keys.get(@sorted_keys.partition_point(key => key < prefix)) else return false
+  next.starts_with(prefix)
 }
 
 pub type Fault =
@@ -66,6 +104,7 @@ pub fn parse(text: Str) -> TermList {
     list.add_line(typed, line_number) catch fault { fail Problem { line_number, fault } }
   }
 
+  list.sorted_keys = list.entries.keys().sorted()
   list
 }
 

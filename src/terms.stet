@@ -186,15 +186,17 @@ fn words_by_review(left_reviews: [Text], right_reviews: [Text]) -> List<List<Wor
 fn mentions(review: [Word], usage: Usage, list: TermList) -> List<Mention> {
   // Only a whole piece is a mention, so a word inside a phrase or a negated term isn't one.
   claim every mention in result {
-    any span in usage.cut(review) { mention_of(review[span.start..span.end], list) == mention }
+    any span in usage.cut(review, list.matches(review)) {
+      mention_of(review[span.start..span.end], list) == mention
+    }
   }
 
-  claim every span in usage.cut(review) {
+  claim every span in usage.cut(review, list.matches(review)) {
     if mention_of(review[span.start..span.end], list) is some(mention) { result.has(mention) }
   }
 
   var found = List<Mention>()
-  for span in usage.cut(review) {
+  for span in usage.cut(review, list.matches(review)) {
     if mention_of(review[span.start..span.end], list) is some(mention) { found.push(mention) }
   }
 

@@ -485,3 +485,77 @@ test "ignoring any wording drops its term, and ignoring its negation drops the n
     == "not gorgeous 0:1"
   expect listed(list, praise, doubt, ["isn't very lovely"]) == "Gorgeous 2:0"
 }
+
+test "a wording of several words is kept whole, at any length, even in one review" {
+  wording = each("slow burn", "in love", "love it", "the best book that I have read all year")
+  expect listed(wording, ["Wow {wording} again"], ["."]) == "{wording} 1:0, wow 1:0"
+}
+
+test "it matches whole words and their variants, hyphenated or not" {
+  wording = each("slow burn", "slow-burn")
+  expect listed(wording, ["Slow-burning", "SLOW burns"], ["Slow burner", "Slow-burn-out"])
+    == "{wording} 2:0, burner 0:1, slow 0:1, slow-burn-out 0:1"
+}
+
+test "it beats a detected phrase, and the words left over count as usual" {
+  review = each("Slow burn love story", "Slow-burn love story")
+  expect listed("slow burn", [review, review], [review]) == "love story 2:1, slow burn 2:1"
+  expect listed("burn love", ["Slow burn love story"], ["Slow burn love story"])
+    == "burn love 1:1, slow 1:1, story 1:1"
+}
+
+test "its words still help to make a detected phrase elsewhere" {
+  expect listed("dark love", ["Dark love story"], ["Love story"])
+    == "dark love 1:0, love story 0:1, story 1:0"
+}
+
+test "of two wordings that overlap, the one with more words wins, and then the earlier" {
+  expect listed("extraordinary plot\nplot of joy", ["Extraordinary plot of joy"], ["."])
+    == "extraordinary 1:0, plot of joy 1:0"
+  expect listed("dark red plot\nplot of joy", ["Dark red plot of-joy"], ["."])
+    == "dark red plot 1:0, of-joy 1:0"
+  expect listed("dark plot\nplot of joy", ["Dark plot of-joy"], ["."])
+    == "dark 1:0, plot of joy 1:0"
+}
+
+test "a negation reaches a wording, even one that begins with a small word" (denial: Denial) {
+  wording = each("slow burn", "a waste of time", "in love", "too long", "it girl", "feel good")
+  negated = "{denial.text()} {wording}"
+  expect listed("Zest | {wording}", ["Zest"], [negated, negated, "Not zest"])
+    == "{negated} 0:3, Zest 1:0"
+}
+
+test "the words of a negated wording are kept whole only where they're negated" (denial: Denial) {
+  doubt = "{denial.text()} get into the story"
+  expect listed("Dull | couldn't get into the story", ["I did get into the story"], [doubt])
+    == "Dull 0:1, story 1:0"
+}
+
+test "a negated wording of one word takes nothing out of a phrase" {
+  expect listed("Dull | not funny", ["Funny-story"], ["Not a funny story", "Not funny"])
+    == "Dull 0:1, funny-story 1:0, not a funny story 0:1"
+}
+
+test "a negated wording is as long as the words that it reaches" {
+  list = "didn't really love it\nit all ends"
+  expect listed(list, ["I didn't really love it all ends"], ["."])
+    == "didn't really love 1:0, it all ends 1:0"
+}
+
+test "a negated wording beats the negation of a longer one that begins with small words" {
+  expect listed("a waste of time\nWorthy | no waste of time", ["Not a waste of time"], ["."])
+    == "Worthy 1:0"
+}
+
+test "a hyphenated wording takes no negation from its term, and no run of small words" {
+  list = "Forget-me-not\nNever-ending\nOne-off"
+  expect listed(list, ["A forget me not. Never-ending. One-off"], ["Forget me not funny"])
+    == "forget 0:1, Forget-me-not 1:0, Never-ending 1:0, not funny 0:1, One-off 1:0"
+  expect listed(list, ["Never ending"], ["One off"]) == "never ending 1:0"
+}
+
+test "no wording begins at the top of a scale, though one may have it inside" {
+  list = "Five stars\nran out\nTwo out of five stars"
+  expect listed(list, ["I ran out of five stars"], ["Two out of five stars"])
+    == "ran out 1:0, stars 1:0, Two out of five stars 0:1"
+}
