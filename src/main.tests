@@ -764,3 +764,33 @@ test "a list leaves the top of a scale alone, and is ignored by any wording" wit
       == CommandResult { stdout }
   })
 }
+
+test "a wording crosses only its own punctuation" with scenarios {
+  list = "Mrs. Okafor\n"
+  input = """
+    group,review
+    admirers,Mrs. Okafor!
+    admirers,I loved mrs okafor.
+    admirers,Okafor's story.
+    admirers,Cried. Cried.
+    doubters,"Mrs, Okafor."
+    doubters,"Mrs.
+    Okafor was flat."
+    """
+
+  stdout = """
+    term         reviews  admirers  doubters    lean
+    okafor             3         1         2   0.273
+    mrs                2         0         2   0.400
+    Mrs. Okafor        2         2         0  -0.250
+    cried              1         1         0  -0.143
+    flat               1         0         1   0.250
+    loved              1         1         0  -0.143
+    story              1         1         0  -0.143
+
+    """
+
+  with_tool(() => {
+    expect run_with_list("--table --min-reviews 1", list, input) == CommandResult { stdout }
+  })
+}

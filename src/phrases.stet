@@ -76,8 +76,9 @@ pub fn keys_negated_by(run: [Word]) -> List<Text> {
 
 // Returns each key that a negation of these words may have. A negation passes the "feel" of "feel
 // good" but not of "feel-good", so there are two for either.
-pub fn keys_of_negations(run: [Word]) -> List<Text> {
-  negated = words.split("not {run.map(word => word.spelling).join(" ").replace("-", " ")}")
+pub fn keys_of_negations(text: Str) -> List<Text> {
+  run = words.without_marks(words.split(text))
+  negated = words.split("not {words.spelled(run).replace("-", " ")}")
   parts = joined_keys(run).split(' ').list()
   List.filled_by(reach(negated, 0), passed => "not {parts[passed..].join(" ")}")
 }

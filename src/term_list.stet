@@ -3,10 +3,33 @@ import unicode
 import ./phrases { Span }
 import ./words { Word }
 
+data Wording { text: Text, key: Text, marks: List<Mark> }
+
+// A mark's place is counted from the end, since a negation may add words at the start. The parts of
+// a hyphenated word count there.
+data Mark { spelling: Text, words_after: Int }
+
+fn marks_in(run: [Word]) -> List<Mark> {
+  var marks = List<Mark>(), words_after = 0
+  for word in reverse run {
+    if word.role == :mark {
+      marks.push(Mark { spelling: word.spelling, words_after })
+    } else {
+      words_after += 1 + word.key.count(" ")
+    }
+  }
+
+  marks
+}
+
+// A wording is on one line of the list, so none has a line break among its marks.
+fn Wording.may_cross(self, run: [Word]) -> Bool { marks_in(run).all(mark => @marks.has(mark)) }
+
 // The wordings that are variants of each other, which all have to be on one line.
 data Entry {
   line_number: Int,
   label: Text,  // The line's first wording.
+  wordings: List<Wording> = [],
 }
 
 pub type TermList {
@@ -26,17 +49,23 @@ pub data Listing {
 // negation is found first, so it counts for its own line.
 pub fn TermList.find(self, piece: [Word]) -> Listing? {
   if @entries.is_empty() { return none }
-  if @entries.get(phrases.key_of(piece)) is some(entry) {
+  said = words.without_marks(piece)
+  if @entry_for(phrases.key_of(said), piece) is some(entry) {
     return Listing { key: "|{entry.label}", label: entry.label }
   }
 
-  for key in phrases.keys_negated_by(piece) {
-    if @entries.get(key) is some(entry) {
-      return Listing { key: "not |{entry.label}", label: none }
-    }
+  for key in phrases.keys_negated_by(said) {
+    entry = @entry_for(key, piece) else continue
+    return Listing { key: "not |{entry.label}", label: none }
   }
 
   none
+}
+
+// Returns the entry with this key, if one of its wordings may cross the marks in the run.
+fn TermList.entry_for(self, key: Str, run: [Word]) -> read Entry? {
+  entry = try @entries.get(key)
+  if entry.wordings.any(wording => wording.may_cross(run)) { entry } else { none }
 }
 
 // Returns each place where a wording of several words matches, the longest first and then the
@@ -46,16 +75,21 @@ pub fn TermList.matches(self, review: [Word]) -> List<Span> {
   claim every span in result { 0 <= span.start and span.end <= review.size }
 
   if @entries.is_empty() { return [] }
+  said = words.without_marks(review)
+  places = List.filled_by(review.size, at => at).filter(at => review[at].role != :mark)
   var found = List<(Int, Span)>()
-  for start, word in review {
+  for start, word in said {
     is_negated = word.role == :negation
-    first = if is_negated { phrases.reach(review, start) } else { start }
+    first = if is_negated { phrases.reach(said, start) } else { start }
     var key: Text = if is_negated { "not " } else { "" }
-    for last in first..review.size {
-      if review[last].role == :mark { break }
-      key.add(review[last].key)
-      if @entries.has(key) and phrases.has_content(review[first..=last]) and length(key) > 1 {
-        found.push((length(key), Span { start: first, end: last + 1 }))
+    for last in first..said.size {
+      key.add(said[last].key)
+      run = review[places[start]..=places[last]]
+      if @entry_for(key, run) is not none and phrases.has_content(run) {
+        // A negation crosses no mark by itself, so all of a wording such as "No, thanks" is kept.
+        is_cut_off = places[first] - places[start] > first - start
+        span = Span { start: places[if is_cut_off { start } else { first }], end: places[last] + 1 }
+        if length(key) > 1 or is_cut_off { found.push((length(key), span)) }
       }
 
       key.add(" ")
@@ -108,14 +142,13 @@ pub fn parse(text: Str) -> TermList {
   list
 }
 
-data Wording { text: Text, key: Text, said: List<Word> }
-
 fn read_wording(text: Str) -> Wording {
   if text.is_empty() { fail Fault.empty_wording }
-  said = words.without_marks(words.split(text))
+  run = words.split(text)
+  said = words.without_marks(run)
   if not phrases.has_content(said) { fail Fault.no_term_word(text) }
   if said[1..].any(word => word.role == :negation) { fail Fault.late_negation(text) }
-  Wording { text, key: phrases.key_of(said), said }
+  Wording { text, key: phrases.key_of(said), marks: marks_in(run) }
 }
 
 fn TermList.add_line(edit self, line: Str, line_number: Int) {
@@ -123,11 +156,12 @@ fn TermList.add_line(edit self, line: Str, line_number: Int) {
   for wording in wordings {
     edit entry = @entries.get_or_insert(wording.key, Entry { line_number, label: wordings[0].text })
     if entry.line_number != line_number { fail Fault.on_earlier_line(wording.text) }
+    entry.wordings.push(wording)
   }
 
   texts = Map.of(wordings, wording => (wording.key, wording.text))
   for wording in wordings {
-    for key in phrases.keys_of_negations(wording.said) {
+    for key in phrases.keys_of_negations(wording.text) {
       if texts.get(key) is some(negation) { fail Fault.with_negation(wording.text, negation) }
     }
   }

@@ -214,7 +214,7 @@ fn mention_of(piece: [Word], list: TermList) -> Mention? {
 }
 
 fn mention_in(piece: [Word], list: TermList) -> Mention {
-  spelling = piece.map(word => word.spelling).join(" ")
+  spelling = words.spelled(piece)
   listing = list.find(piece) else return Mention { key: phrases.key_of(piece), spelling }
   Mention { key: listing.key, spelling: listing.label else spelling }
 }

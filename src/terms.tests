@@ -559,3 +559,38 @@ test "no wording begins at the top of a scale, though one may have it inside" {
   expect listed(list, ["I ran out of five stars"], ["Two out of five stars"])
     == "ran out 1:0, stars 1:0, Two out of five stars 0:1"
 }
+
+test "a wording crosses its own punctuation, which a review may leave out" {
+  review = each("Mrs. Okafor", "mrs okafor", "Mrs.Okafor's", "Mrs . Okafor", "Mrs-Okafor")
+  expect listed("Mrs. Okafor", [review], ["."]) == "Mrs. Okafor 1:0"
+}
+
+test "it crosses no other punctuation, and no line break" {
+  between = each(", ", "... ", ".) ", "\n", ".\n", ".\r", ". \u{2028}")
+  expect listed("Mrs. Okafor", ["Mrs{between}Okafor"], ["."]) == "mrs 1:0, okafor 1:0"
+  expect listed("Mrs Okafor", ["Mrs. Okafor"], ["."]) == "mrs 1:0, okafor 1:0"
+}
+
+test "each mark has its own place in a wording" {
+  list = "Well-read, kind & wise!"
+  expect listed(list, ["Well read, kind wise", "Well read kind & wise"], ["Well read & kind, wise"])
+    == "{list} 2:0, kind 0:1, well read 0:1, wise 0:1"
+}
+
+test "a line may have a wording with each of its punctuations" {
+  expect listed("Dr. Lee | Dr, Lee", ["Dr. Lee", "Dr, Lee"], ["Dr; Lee"])
+    == "Dr. Lee 2:0, dr 0:1, lee 0:1"
+}
+
+test "a negation reaches a wording with punctuation, but crosses none on the way" {
+  expect listed("Mrs. Okafor", ["Not Mrs. Okafor", "Not mrs okafor"], ["No, Mrs. Okafor"])
+    == "not mrs okafor 2:0, Mrs. Okafor 0:1"
+  expect listed("Dull | not funny", ["Not, funny"], ["Not very. Funny"]) == "funny 1:1"
+}
+
+test "a negated wording crosses its own punctuation" {
+  expect listed("Not Mrs. Okafor", ["Hardly a Mrs. Okafor"], ["Not Mrs, Okafor"])
+    == "not mrs 0:1, Not Mrs. Okafor 1:0, okafor 0:1"
+  wording = each("No, thanks", "No. 1 Detective Agency", "Not very, very good")
+  expect listed(wording, [wording], [wording.replace(",", "").replace(".", "")]) == "{wording} 1:1"
+}

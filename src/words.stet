@@ -39,6 +39,11 @@ pub fn split(review: Str) -> List<Word> {
 
 pub fn without_marks(run: [Word]) -> List<Word> { run.filter(word => word.role != :mark) }
 
+// Returns the words as they're shown, with a space between them and no marks.
+pub fn spelled(run: [Word]) -> Text {
+  run.filter_map(word => if word.role == :mark { none } else { some(word.spelling[..]) }).join(" ")
+}
+
 // Splits a text at every kind of line break.
 pub fn lines(text: Str) -> List<Text> {
   var found = List<Text>(), line = ""
