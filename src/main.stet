@@ -119,10 +119,9 @@ fn write(options: Options, output: Str, input: Input) {
   }
 }
 
-fn warn_of_unmatched(ignored: Str) {
+fn warn(message: Str) {
   // This escapes any line break, so that the warning is one line.
-  line = system.unquoted_line("--ignore \"{ignored}\" matches no term.")
-  io.print_error(line.unquoted())
+  io.print_error(system.unquoted_line(message).unquoted())
 }
 
 fn run(options: Options) {
@@ -135,7 +134,14 @@ fn run(options: Options) {
   }
 
   counted = terms.count(groups.left.reviews, groups.right.reviews, list)
-  for ignored in terms.unmatched(counted, options.ignore, list) { warn_of_unmatched(ignored) }
+  for wording in terms.unused_wordings(counted, list) {
+    warn("The wording \"{wording}\" matches no review.")
+  }
+
+  for ignored in terms.unmatched(counted, options.ignore, list) {
+    warn("--ignore \"{ignored}\" matches no term.")
+  }
+
   used = terms.select(counted, options.min_reviews, options.ignore, list)
   if options.table {
     return write(options, report.term_table(groups, used), input)

@@ -733,8 +733,10 @@ test "a negated wording counts for its own line" with scenarios {
 
     """
 
+  // Wherever "funny" is used, it counts for "not funny".
+  stderr = unused_warning("funny")
   with_tool(() => {
-    expect run_with_list("--table --min-reviews 1", list, input) == CommandResult { stdout }
+    expect run_with_list("--table --min-reviews 1", list, input) == CommandResult { stdout, stderr }
   })
 }
 
@@ -792,5 +794,77 @@ test "a wording crosses only its own punctuation" with scenarios {
 
   with_tool(() => {
     expect run_with_list("--table --min-reviews 1", list, input) == CommandResult { stdout }
+  })
+}
+
+fn unused_warning(wording: Str) -> Text { "The wording \"{wording}\" matches no review.\n" }
+
+test "a line's wordings are joined, and one that's never counted is reported" with scenarios {
+  list = "# For the window\n\n  Gorgeous | beautiful |beautifully \nWitty | funny\n"
+  input = """
+    group,review
+    admirers,Beautiful. Gorgeous!
+    admirers,Beautifully plotted.
+    admirers,Warm.
+    admirers,"Warm, witty."
+    doubters,Not beautiful.
+    doubters,Hardly gorgeous. Not beautiful.
+    doubters,"Gorgeous, but flat."
+    """
+
+  stdout = """
+    term           reviews  admirers  doubters    lean
+    Gorgeous             3         2         1  -0.084
+    not beautiful        2         0         2   0.364
+    warm                 2         2         0  -0.300
+
+    """
+
+  with_tool(() => {
+    expect run_with_list("--table", list, input)
+      == CommandResult { stdout, stderr: unused_warning("funny") }
+  })
+}
+
+test "the longer of two wordings wins, and other phrases are still detected" with scenarios {
+  list = "a waste of my time | dreadful\ntime and money\nslow | sluggish\n"
+  input = """
+    group,review
+    admirers,A sense of place.
+    admirers,Sense of place.
+    admirers,Slow burn.
+    admirers,Slow burn.
+    doubters,It was a waste of my time.
+    doubters,A waste of my time and money.
+    doubters,Time and money.
+    doubters,Slow. Sluggish.
+    """
+
+  stdout = """
+    term                reviews  admirers  doubters    lean
+    a waste of my time        2         0         2   0.334
+    sense of place            2         2         0  -0.334
+    slow burn                 2         2         0  -0.334
+    money                     1         0         1   0.200
+    slow                      1         0         1   0.200
+    time and money            1         0         1   0.200
+
+    """
+
+  with_tool(() => {
+    expect run_with_list("--table --min-reviews 1", list, input)
+      == CommandResult { stdout, stderr: unused_warning("dreadful") }
+  })
+}
+
+test "unused wordings change nothing else, and ignored or rare ones aren't unused" with scenarios {
+  options = "{each("", "--table")} --min-reviews {each(3, 4)} --ignore plot --ignore sea"
+  with_tool(() => {
+    quiet = run_with_list(options, "Funny\nplot")
+    expect not quiet.stderr.contains("wording")
+    expect run_with_list(options, "Zest\nFunny | a gem\nplot") == CommandResult {
+      ..quiet,
+      stderr: unused_warning("Zest") + unused_warning("a gem") + quiet.stderr,
+    }
   })
 }

@@ -33,6 +33,7 @@ data Entry {
 }
 
 pub type TermList {
+  pub readonly wordings: Set<Text> = Set(),  // As they're typed, in the list's order.
   entries: Map<Text, Entry> = Map(),
   sorted_keys: List<Text> = [],  // The keys of the entries.
 }
@@ -41,8 +42,9 @@ pub fn TermList.new() -> TermList { TermList {} }
 
 // The term that the list gives to some words.
 pub data Listing {
-  key: Text,     // This has a bar, so it's never the key of a term that isn't listed.
-  label: Text?,  // This is none for a line's negated term, which is shown as the reviews word it.
+  key: Text,             // This has a bar, so it's never the key of a term that isn't listed.
+  label: Text?,          // A line's negated term has none, and is shown as the reviews word it.
+  wordings: List<Text>,  // Those that the words match or negate. They're variants of each other.
 }
 
 // Returns none unless the whole piece is a wording or its negation. A wording that begins with a
@@ -50,22 +52,21 @@ pub data Listing {
 pub fn TermList.find(self, piece: [Word]) -> Listing? {
   if @entries.is_empty() { return none }
   said = words.without_marks(piece)
-  if @entry_for(phrases.key_of(said), piece) is some(entry) {
-    return Listing { key: "|{entry.label}", label: entry.label }
-  }
-
+  if @listing(phrases.key_of(said), piece) is some(plain) { return plain }
   for key in phrases.keys_negated_by(said) {
-    entry = @entry_for(key, piece) else continue
-    return Listing { key: "not |{entry.label}", label: none }
+    plain = @listing(key, piece) else continue
+    return Listing { key: "not {plain.key}", label: none, wordings: plain.wordings }
   }
 
   none
 }
 
-// Returns the entry with this key, if one of its wordings may cross the marks in the run.
-fn TermList.entry_for(self, key: Str, run: [Word]) -> read Entry? {
+// Returns none unless a wording has this key, and may cross the marks in the run.
+fn TermList.listing(self, key: Str, run: [Word]) -> Listing? {
   entry = try @entries.get(key)
-  if entry.wordings.any(wording => wording.may_cross(run)) { entry } else { none }
+  wordings = entry.wordings.filter(wording => wording.may_cross(run)).map(wording => wording.text)
+  if wordings.is_empty() { return none }
+  Listing { key: "|{entry.label}", label: entry.label, wordings }
 }
 
 // Returns each place where a wording of several words matches, the longest first and then the
@@ -85,7 +86,7 @@ pub fn TermList.matches(self, review: [Word]) -> List<Span> {
     for last in first..said.size {
       key.add(said[last].key)
       run = review[places[start]..=places[last]]
-      if @entry_for(key, run) is not none and phrases.has_content(run) {
+      if @listing(key, run) is not none and phrases.has_content(run) {
         // A negation crosses no mark by itself, so all of a wording such as "No, thanks" is kept.
         is_cut_off = places[first] - places[start] > first - start
         span = Span { start: places[if is_cut_off { start } else { first }], end: places[last] + 1 }
@@ -156,6 +157,8 @@ fn TermList.add_line(edit self, line: Str, line_number: Int) {
   for wording in wordings {
     edit entry = @entries.get_or_insert(wording.key, Entry { line_number, label: wordings[0].text })
     if entry.line_number != line_number { fail Fault.on_earlier_line(wording.text) }
+    if @wordings.has(wording.text) { continue }
+    @wordings.add(wording.text)
     entry.wordings.push(wording)
   }
 

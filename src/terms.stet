@@ -12,14 +12,19 @@ pub data Term {
   left: Size,   // How many of the left group's reviews use it.
   right: Size,
   lean: Lean,
+  wordings: Set<Text> = Set(),  // Those of the list's wordings that were counted for it.
 }
 
 pub fn Term.reviews(self) -> Int { @left + @right }
 
 // One occurrence of a term in a review.
-data Mention { key: Text, spelling: Text }
+data Mention { key: Text, spelling: Text, wordings: List<Text> = [] }
 
 spec fn has_key(review: [Mention], key: Str) -> Bool { review.any(mention => mention.key == key) }
+
+spec fn has_spelling(review: [Mention], key: Str, spelling: Str) -> Bool {
+  review.any(mention => mention.key == key and mention.spelling == spelling)
+}
 
 // A review counts once, however many of its mentions have the key.
 spec fn reviews_using(reviews: [List<Mention>], key: Str) -> Int {
@@ -74,7 +79,7 @@ pub fn count(
   claim has_no_repeats(result)
 
   claim every term in result {
-    any review in said { review.has(Mention { key: term.key, spelling: term.label }) }
+    any review in said { has_spelling(review, term.key, term.label) }
   }
 
   claim every term in result {
@@ -86,7 +91,14 @@ pub fn count(
   mentioned = mentions_by_review(left_reviews, right_reviews, list)
   left = tally_keys(mentioned[..left_reviews.size])
   right = tally_keys(mentioned[left_reviews.size..])
-  terms = labels(mentioned).entry_list().map(entry => term_of(entry.key, entry.value, left, right))
+  wordings = wordings_by_key(mentioned)
+  terms = labels(mentioned).entry_list().map(entry => {
+    Term {
+      ..term_of(entry.key, entry.value, left, right),
+      wordings: wordings.get(entry.key) else Set(),
+    }
+  })
+
   terms.sorted_by(term => (-term.reviews(), unicode.lower(term.label)))
 }
 
@@ -132,6 +144,13 @@ pub proof fn drops_a_term_or_is_reported(
       reported.has(text) == every term in terms { kept.has(term) }
     }
   }
+}
+
+// Returns the list's wordings that were counted for none of the terms, in order.
+pub fn unused_wordings(terms: [Term], list: TermList) -> List<Text> {
+  var used = Set<Text>()
+  for term in terms { used.add_all(term.wordings) }
+  list.wordings.keys().filter(wording => not used.has(wording))
 }
 
 fn keys_of(texts: [Text], list: TermList) -> List<Text> {
@@ -216,7 +235,7 @@ fn mention_of(piece: [Word], list: TermList) -> Mention? {
 fn mention_in(piece: [Word], list: TermList) -> Mention {
   spelling = words.spelled(piece)
   listing = list.find(piece) else return Mention { key: phrases.key_of(piece), spelling }
-  Mention { key: listing.key, spelling: listing.label else spelling }
+  Mention { key: listing.key, spelling: listing.label else spelling, wordings: listing.wordings }
 }
 
 fn tally_keys(reviews: [List<Mention>]) -> Tally {
@@ -228,6 +247,17 @@ fn tally_keys(reviews: [List<Mention>]) -> Tally {
   tally
 }
 
+fn wordings_by_key(reviews: [List<Mention>]) -> Map<Text, Set<Text>> {
+  var found = Map<Text, Set<Text>>()
+  for review in reviews {
+    for mention in review {
+      for wording in mention.wordings { found.get_or_insert(mention.key, Set()).add(wording) }
+    }
+  }
+
+  found
+}
+
 // Returns the label for each key. A tie goes to the shorter spelling.
 fn labels(reviews: [List<Mention>]) -> Map<Text, Text> {
   claim every review in reviews {
@@ -235,7 +265,7 @@ fn labels(reviews: [List<Mention>]) -> Map<Text, Text> {
   }
 
   claim every key, spelling in result {
-    any review in reviews { review.has(Mention { key, spelling }) }
+    any review in reviews { has_spelling(review, key, spelling) }
   }
 
   var spellings = Tally()

@@ -594,3 +594,25 @@ test "a negated wording crosses its own punctuation" {
   wording = each("No, thanks", "No. 1 Detective Agency", "Not very, very good")
   expect listed(wording, [wording], [wording.replace(",", "").replace(".", "")]) == "{wording} 1:1"
 }
+
+fn unused(list: Str, review: Text) -> List<Text> {
+  parsed = term_list.parse(list) catch problem { panic("{problem.message()}") }
+  unused_wordings(count([review], ["."], parsed), parsed)
+}
+
+test "a wording is used if it's counted, plain or negated, in any variant" {
+  expect unused("warm | Warmed | kind\nslow burn\nnot dull", "Warms. Not a slow-burn. Never dull")
+    == ["kind"]
+}
+
+test "a wording isn't used where its words count for something else" {
+  expect unused("slow", "Slow-burn. Slow burn") == ["slow"]
+  expect unused("plot twist\ndark plot", "Dark plot twist") == ["plot twist"]
+  expect unused("funny\nnot funny", "Not funny") == ["funny"]
+  expect unused("five stars", "One out of five stars") == ["five stars"]
+  expect unused("Dr Lee | Dr. Lee | Dr, Lee", "Dr. Lee") == ["Dr Lee", "Dr, Lee"]
+}
+
+test "unused wordings are in the list's order, without exact repeats" {
+  expect unused("Zest | apt | Zest | zests\nbold", ".") == ["Zest", "apt", "zests", "bold"]
+}
