@@ -78,9 +78,9 @@ pub fn keys_negated_by(run: [Word]) -> List<Text> {
 // good" but not of "feel-good", so there are two for either.
 pub fn keys_of_negations(text: Str) -> List<Text> {
   run = words.without_marks(words.split(text))
-  negated = words.split("not {words.spelled(run).replace("-", " ")}")
+  unhyphenated = words.split(words.spelled(run).replace("-", " "))
   parts = joined_keys(run).split(' ').list()
-  List.filled_by(reach(negated, 0), passed => "not {parts[passed..].join(" ")}")
+  List.filled_by(skip_passed(unhyphenated, 0) + 1, passed => "not {parts[passed..].join(" ")}")
 }
 
 fn joined_keys(run: [Word]) -> Text { run.map(word => word.key).join(" ") }
@@ -317,9 +317,17 @@ pub fn reach(review: [Word], start: Int) -> Int {
   claim start < result <= review.size and not is_passed(review, result)
   claim every at in start + 1..result { is_passed(review, at) }
 
-  var at = start + 1
+  skip_passed(review, start + 1)
+}
+
+fn skip_passed(review: [Word], start: Int) -> Int {
+  proved require 0 <= start <= review.size and not is_pair(review, start - 1)
+  claim start <= result <= review.size and not is_passed(review, result)
+  claim every at in start..result { is_passed(review, at) }
+
+  var at = start
   while review.get(at) is some(word) {
-    invariant start < at <= review.size and not is_pair(review, at - 1)
+    invariant start <= at <= review.size and not is_pair(review, at - 1)
 
     if english.passes_negation(word.spelling) {
       at += 1
