@@ -133,6 +133,21 @@ spec fn holds_content(review: [Word], start: Int, end: Int) -> Bool {
   any at, word in review { start <= at < end and word.role == :content }
 }
 
+spec fn holds_negation(review: [Word], span: Span) -> Bool {
+  any at, word in review { span.start <= at < span.end and word.role == :negation }
+}
+
+// A wording matches here, and nothing but a detected phrase competes with it. Only a hyphenated
+// wording or one such as "No, thanks" has a negation in its span.
+spec fn is_unopposed(review: [Word], listed: [Span], span: Span) -> Bool {
+  holds_content(review, span.start, span.end)
+    and not is_top_of_scale(review, span.start)
+    and not holds_negation(review, span)
+    and every other in listed {
+      other == span or other.end <= span.start or span.end <= other.start
+    }
+}
+
 // Returns the review's phrases and leftover words, in order. `listed` has the places where the
 // shop's wordings match, with the strongest first.
 pub fn Usage.cut(self, review: [Word], listed: [Span]) -> List<Span> {
@@ -163,6 +178,19 @@ pub fn Usage.cut(self, review: [Word], listed: [Span]) -> List<Span> {
     if is_top_of_scale(review, span.start) { not holds_content(review, span.start, span.end) }
   }
 
+  // No detected phrase splits a wording or runs on from it, and only a negation comes before it.
+  claim every wording in listed {
+    if is_unopposed(review, listed, wording) {
+      every span in result {
+        if span.start < wording.end and wording.start < span.end {
+          span.end == wording.end
+            and (span.start == wording.start
+              or (span.start < wording.start and review[span.start].role == :negation))
+        }
+      }
+    }
+  }
+
   var ends = @phrase_ends(review, listed)
   spec plain = ends
   attach_negations(review, edit ends)
@@ -173,6 +201,13 @@ pub fn Usage.cut(self, review: [Word], listed: [Span]) -> List<Span> {
     }
 
     invariant every piece in spans { 0 <= piece.start < start and piece.end == ends[piece.start] }
+
+    invariant every wording in listed {
+      if is_unopposed(review, listed, wording) {
+        not (wording.start < start < wording.end)
+          and every piece in spans { not (wording.start < piece.start < wording.end) }
+      }
+    }
 
     // The walk lands on each negation that reaches a term, and from there jumps past that term.
     invariant every negation in 0..review.size {
@@ -220,23 +255,28 @@ fn Usage.phrase_ends(self, review: [Word], listed: [Span]) -> List<Int> {
     if is_top_of_scale(review, at) { end == at + 1 }
   }
 
+  claim every wording in listed {
+    if is_unopposed(review, listed, wording) { is_piece(result, wording) }
+  }
+
   detected = runs(review)
     .filter(span => @is_phrase(review[span.start..span.end]))
     .sorted_by(
       span => (span.start - span.end, -@tally.count(joined_keys(review[span.start..span.end])))
     )
-  candidates = listed.filter(span => not is_top_of_scale(review, span.start)) + detected
-  found = candidates.filter(span => not takes_negation(review, span, candidates))
+  wordings = listed.filter(span => not is_top_of_scale(review, span.start))
+  candidates = wordings + detected
+  var found = sparing_negations(review, wordings, candidates)
+  spec kept = found
+  found += sparing_negations(review, detected, candidates)
+  ends = ends_of_winners(found, review.size)
+  prove every wording in listed {
+    if is_unopposed(review, listed, wording) { wordings.has(wording) and kept.has(wording) }
+  }
 
-  var ends = List.filled_by(review.size, at => at + 1)
-  var is_absorbed = List.filled(review.size, false)
-  for span in found {
-    invariant are_ends(review, ends)
-    invariant every start, end in ends { end == start + 1 or found.has(Span { start, end }) }
-
-    if is_absorbed[span.start..span.end].has(true) { continue }
-    for at in span.start..span.end { is_absorbed[at] = true }
-    ends[span.start] = span.end
+  prove every other in kept { listed.has(other) }
+  prove every i, wording in kept {
+    found[i] == wording and if is_unopposed(review, listed, wording) { is_unbeaten(found, i) }
   }
 
   // A term is a content word or one of the candidates, so a phrase with its negation was dropped.
@@ -257,11 +297,62 @@ fn Usage.phrase_ends(self, review: [Word], listed: [Span]) -> List<Int> {
   ends
 }
 
+// Takes each span that overlaps none that was taken before it. Any other word is a piece by itself.
+fn ends_of_winners(spans: [Span], size: Size) -> List<Int> {
+  proved require every span in spans { 0 <= span.start and span.end <= size }
+  claim result.size == size and every start, end in result { start < end <= size }
+  claim every start, end in result { end == start + 1 or spans.has(Span { start, end }) }
+  claim every i, span in spans {
+    if is_unbeaten(spans, i) { is_piece(result, span) }
+  }
+
+  var ends = List.filled_by(size, at => at + 1)
+  var is_absorbed = List.filled(size, false)
+  for done, span in spans {
+    invariant ends.size == size and is_absorbed.size == size
+    invariant every start, end in ends { start < end <= size }
+    invariant every start, end in ends { end == start + 1 or spans.has(Span { start, end }) }
+    invariant every at in 0..size {
+      if is_absorbed[at] {
+        any j in 0..done { spans[j].start <= at < spans[j].end }
+      }
+    }
+
+    invariant every start, end in ends {
+      end == start + 1 or every at in start..end { is_absorbed[at] }
+    }
+
+    invariant every i in 0..done {
+      if is_unbeaten(spans, i) {
+        is_piece(ends, spans[i]) and every at in spans[i].start..spans[i].end { is_absorbed[at] }
+      }
+    }
+
+    if is_absorbed[span.start..span.end].has(true) { continue }
+    for at in span.start..span.end { is_absorbed[at] = true }
+    ends[span.start] = span.end
+  }
+
+  ends
+}
+
+fn sparing_negations(review: [Word], spans: [Span], candidates: [Span]) -> List<Span> {
+  proved require every span in spans { 0 <= span.start and span.end <= review.size }
+  claim every span in result {
+    spans.has(span) and spares_negations(review, span, candidates)
+  }
+
+  claim every span in spans { result.has(span) or holds_negation(review, span) }
+
+  spans.filter(span => not takes_negation(review, span, candidates))
+}
+
 // Words that somebody hyphenated may include a negation, as "slow-but-not" does. They aren't a
 // phrase where that negation reaches a term, which may be a word or one of the `candidates`.
 fn takes_negation(review: [Word], span: Span, candidates: [Span]) -> Bool {
   proved require 0 <= span.start and span.end <= review.size
   claim result or spares_negations(review, span, candidates)
+  claim if result { holds_negation(review, span) }
 
   for at in span.start..span.end {
     if review[at].role != :negation { continue }
@@ -279,6 +370,7 @@ fn attach_negations(review: [Word], edit ends: [Int]) {
   proved require are_ends(review, ends) and leaves_negations(review, ends)
   claim are_ends(review, ends)
   claim every at, word in review { word.role == :negation or ends[at] == (old ends)[at] }
+  claim every at, end in ends { is_extended(review, old ends, at, end) }
   claim every negation in 0..review.size {
     every target in 0..review.size {
       if reaches_term(review, old ends, negation, target) {
@@ -289,6 +381,9 @@ fn attach_negations(review: [Word], edit ends: [Int]) {
 
   for start, word in review {
     invariant are_ends(review, ends)
+    invariant every at, end in ends {
+      is_extended(review, old ends, at, end) and (at < start or end == (old ends)[at])
+    }
 
     invariant every negation in 0..review.size {
       every target in 0..review.size {

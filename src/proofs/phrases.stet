@@ -39,3 +39,24 @@ spec fn spares_negations(review: [Word], span: Span, candidates: [Span]) -> Bool
     }
   }
 }
+
+// A piece starts and ends where the span does.
+spec fn is_piece(ends: [Int], span: Span) -> Bool {
+  0 <= span.start < ends.size and is_free(ends, span.start) and ends[span.start] == span.end
+}
+
+// The piece at `start` now runs to `end`, where it did before or where the next term does.
+spec fn is_extended(review: [Word], ends: [Int], start: Int, end: Int) -> Bool {
+  any term, term_end in ends {
+    start <= term and term_end == end and every at, other_end in ends {
+      if start < at < term { not holds_content(review, at, other_end) }
+    }
+  }
+}
+
+// No other span before this one overlaps it.
+spec fn is_unbeaten(spans: [Span], at: Int) -> Bool {
+  0 <= at < spans.size and every j in 0..at {
+    spans[j] == spans[at] or spans[j].end <= spans[at].start or spans[at].end <= spans[j].start
+  }
+}
