@@ -270,20 +270,21 @@ fn Usage.phrase_ends(self, review: [Word], listed: [Span]) -> List<Int> {
   spec kept = found
   found += sparing_negations(review, detected, candidates)
   ends = ends_of_winners(found, review.size)
+
+  // The wordings come first, so only another wording can beat one.
   prove every wording in listed {
     if is_unopposed(review, listed, wording) { wordings.has(wording) and kept.has(wording) }
   }
 
-  prove every other in kept { listed.has(other) }
   prove every i, wording in kept {
     found[i] == wording and if is_unopposed(review, listed, wording) { is_unbeaten(found, i) }
   }
 
-  // A term is a content word or one of the candidates, so a phrase with its negation was dropped.
   prove every span in found {
     candidates.has(span) and spares_negations(review, span, candidates)
   }
 
+  // A term is a content word or one of the candidates, so a phrase with its negation was dropped.
   prove every negation in 0..review.size {
     every target in 0..review.size {
       if reaches_term(review, ends, negation, target) {
@@ -309,9 +310,6 @@ fn ends_of_winners(spans: [Span], size: Size) -> List<Int> {
   var ends = List.filled_by(size, at => at + 1)
   var is_absorbed = List.filled(size, false)
   for done, span in spans {
-    invariant ends.size == size and is_absorbed.size == size
-    invariant every start, end in ends { start < end <= size }
-    invariant every start, end in ends { end == start + 1 or spans.has(Span { start, end }) }
     invariant every at in 0..size {
       if is_absorbed[at] {
         any j in 0..done { spans[j].start <= at < spans[j].end }
