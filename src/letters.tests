@@ -1,5 +1,6 @@
 // The width, ascent and descent of each ASCII character that a term can have. They were read from
-// Liberation Sans Bold, which matches bold Helvetica, and not from letters.stet.
+// Liberation Sans Bold, which matches bold Helvetica, and not from letters.stet. Three marks are
+// left out, whose sizes are only close: " and @ in width, and $ by two thousandths in height.
 const real_glyphs: List<(Text, Size, Size, Size)> = [
   ("a", 556, 538, 10),
   ("b", 611, 725, 10),
@@ -43,6 +44,55 @@ const real_glyphs: List<(Text, Size, Size, Size)> = [
   (",", 278, 149, 155),
   ("/", 278, 725, 20),
   ("'", 238, 688, 0),
+  ("A", 722, 688, 0),
+  ("B", 722, 688, 0),
+  ("C", 722, 698, 10),
+  ("D", 722, 688, 0),
+  ("E", 667, 688, 0),
+  ("F", 611, 688, 0),
+  ("G", 778, 698, 10),
+  ("H", 722, 688, 0),
+  ("I", 278, 688, 0),
+  ("J", 556, 688, 10),
+  ("K", 722, 688, 0),
+  ("L", 611, 688, 0),
+  ("M", 833, 688, 0),
+  ("N", 722, 688, 0),
+  ("O", 778, 698, 10),
+  ("P", 667, 688, 0),
+  ("Q", 778, 698, 197),
+  ("R", 722, 688, 0),
+  ("S", 667, 698, 10),
+  ("T", 611, 688, 0),
+  ("U", 722, 688, 10),
+  ("V", 667, 688, 0),
+  ("W", 944, 688, 0),
+  ("X", 667, 688, 0),
+  ("Y", 667, 688, 0),
+  ("Z", 611, 688, 0),
+  ("!", 333, 688, 0),
+  ("#", 556, 681, 0),
+  ("%", 889, 696, 8),
+  ("&", 722, 692, 10),
+  ("(", 333, 725, 208),
+  (")", 333, 725, 208),
+  ("*", 389, 688, 0),
+  ("+", 584, 586, 0),
+  (":", 333, 505, 0),
+  (";", 333, 505, 155),
+  ("<", 584, 600, 0),
+  ("=", 584, 520, 0),
+  (">", 584, 600, 0),
+  ("?", 611, 698, 0),
+  ("[", 333, 725, 208),
+  ("\\", 278, 725, 20),
+  ("]", 333, 725, 208),
+  ("^", 584, 688, 0),
+  ("_", 556, 0, 122),
+  ("`", 333, 733, 0),
+  ("\{", 389, 725, 208),
+  ("}", 389, 725, 208),
+  ("~", 584, 410, 0),
 ]
 
 test "a letter is as wide as in the real font, and no taller than it's measured" {

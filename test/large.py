@@ -99,7 +99,7 @@ def expected_terms(counts, wordings, sides, min_reviews):
         shares = (Fraction(counts[group][meaning], SIZES[group]) + tempering for group in sides)
         if left + right >= min_reviews:
             terms.append(Term(label, left + right, left, right, lean_of(*shares)))
-    return sorted(terms, key=lambda term: (-term.reviews, term.label))
+    return sorted(terms, key=lambda term: (-term.reviews, term.label.lower()))
 
 
 def read_table(lines, sides):
@@ -223,6 +223,48 @@ def check_poster(counts, wordings, width, height, sides=tuple(SIZES), min_review
     return [term.label for term, _ in drawn], list(left_out)
 
 
+def check_list_of_terms():
+    """Joins the subjects in twos, with a third's negation. Some would never be detected."""
+    subjects = invent_subjects()
+    for at in range(0, 300, 4):
+        if " " not in subjects[at]:
+            shape = rng.choice(["{0}a{0}. {0}o{0}", "{0}a{0} was in my {0}i{0} too {0}u{0}"])
+            subjects[at] = shape.format(subjects[at])
+
+    lines, labels = [], {}
+    for at in range(0, 3000, 4):
+        first, second, third = subjects[at : at + 3]
+        label = f"The {first.upper()}!" if " " not in first else first.title()
+        lines.append(f"{label} | {first} | {second}")
+        labels[first, False] = labels[second, False] = label
+        if not third.startswith("too "):
+            lines[-1] += f" | hardly {third}"
+            labels[third, True] = label
+
+    def remark(subject):
+        meaning, wording = varied_remark(subject)
+        if meaning in labels:
+            return (labels[meaning], False), wording
+        return (labels.get((subject, False), subject), meaning[1]), wording
+
+    counts, written = write_reviews(subjects, remark)
+    wordings = {
+        meaning: Counter({wording.replace(".", ""): n for wording, n in used.items()})
+        for meaning, used in written.items()
+    }
+    wordings.update({(label, False): Counter([label]) for label in labels.values()})
+
+    outputs = []
+    for _ in range(2):
+        rng.shuffle(lines)
+        with open("terms.txt", "w") as file:
+            file.write("\n".join(lines))
+        table = run("--terms", "terms.txt", "--table").stdout
+        assert read_table(table.splitlines(), SIZES) == expected_terms(counts, wordings, SIZES, 2)
+        outputs.append(run("--terms", "terms.txt").stdout)
+    assert outputs[0] == outputs[1] and ">The " in outputs[0]
+
+
 def main():
     counts, wordings = write_reviews(invent_words(), plain_remark)
     drawn, unplaced = check_poster(counts, wordings, 1600, 1100)
@@ -245,6 +287,8 @@ def main():
 
     drawn, unplaced = check_poster(counts, wordings, 2400, 2400, min_reviews=500)
     assert len(drawn) >= 20 and not unplaced, unplaced
+
+    check_list_of_terms()
 
 
 main()
