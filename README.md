@@ -8,6 +8,7 @@ Build it with `stet release -o out/diffcloud`, and try it on the sample:
     out/diffcloud examples/reviews.csv --title "The Salt Lantern" -o poster.svg
     out/diffcloud examples/reviews.csv --left doubters --ignore book --min-reviews 3 -o poster.svg
     out/diffcloud examples/reviews.csv --table
+    out/diffcloud examples/reviews.csv --terms examples/terms.txt -o poster.svg
 
 The reviews are a CSV file in UTF-8, with a `group` column and a `review` column:
 
@@ -18,10 +19,31 @@ The reviews are a CSV file in UTF-8, with a `group` column and a `review` column
 If it has more than two groups, choose with `--left` and `--right`. Terms that don't fit are listed
 on standard error, and the first of them at the foot of the poster. A larger `--width` and `--height`
 make room for more. `--help` has all the options. The exit code is 1 for a problem in the reviews, 2
-for a wrong option or an unreadable file, and 3 if the output can't be written.
+for a wrong option, a wrong list or an unreadable file, and 3 if the output can't be written.
 
 An `--ignore` that matches no term is reported on standard error, and the run goes on. Give the term
 as `--table` shows it: `--ignore "salt lantern"`, and not `--ignore "The Salt Lantern"`.
+
+## Correcting the terms
+`--terms FILE` names a list in UTF-8. Each line is one term, with `|` between the wordings that count
+for it. This one, examples/terms.txt, is for the sample:
+
+    # Terms for The Salt Lantern. Each is shown as its first wording.
+    Marit
+    beautiful | beautifully written | gorgeous
+    Unputdownable | couldn't put it down | didn't want it to end
+    dull | boring | tedious | not funny
+    a waste of time
+
+- A term is shown as its first wording is typed. A wording matches its variants too.
+- A wording of several words is kept whole, even in one review. "Mrs. Okafor" also matches "mrs okafor".
+- A wording of one word takes nothing out of a phrase. That's why this list has "beautifully written":
+  the sample never uses "beautifully" by itself.
+- "Not beautiful" and "hardly gorgeous" are one negated term, apart from "beautiful". A wording that
+  begins with a negation counts for its own line, so here "wasn't funny" counts for "dull".
+- `--ignore` with any of a line's wordings drops the whole term, but not its negated term.
+- A wording that's never counted is reported on standard error, as "Unputdownable" is here, and the
+  run goes on. A wrong list is refused, with its first line at fault. NOTES.md has all the rules.
 
 ## How to read the poster
 - **Terms** are words and phrases. "Bored" and "boring" are one term, "slow burn" isn't also counted
@@ -49,10 +71,16 @@ the runs that finish, and don't rule out a crash.
   and only a whole piece is counted. A term's counts are the numbers of each group's reviews that have
   it as a piece, however often they repeat it. Every piece that isn't all small words is a term, and
   no term is listed twice. Only `--min-reviews` and `--ignore` drop one.
+- **The list.** A piece counts for just one term, which is the list's if it gives one. So a review counts
+  once for a listed term, and those words count for no other. Where a wording of several words was
+  found, overlaps no other, has no negation among its words and doesn't start at the top of a scale,
+  no phrase splits it or runs on from it. Its piece starts with it, or with a negation. Finding the
+  wordings, and which line a piece belongs to, are only tested.
 - **Negations.** A word that a negation reaches is in the same piece as that negation, unless it's a
-  small word such as "only". The piece counts as "not" and the words from that one on, whichever
-  negation it was and whatever it passed. No plain term starts where a negation reaches, not even a
-  phrase such as "well written". Words with a hyphen between them are one word here.
+  small word such as "only". Unless the list gives it a term, the piece counts as "not" and the words
+  from that one on, whichever negation it was and whatever it passed. No plain term starts where a
+  negation reaches, not even a phrase such as "well written". Words with a hyphen between them are one
+  word here.
 - **Ratings.** No term starts at a word that was found to be a number straight after "out of". Finding
   those is only tested.
 - **`--ignore`.** One is found to match no term if it would drop none by itself, with no
@@ -78,6 +106,9 @@ the runs that finish, and don't rule out a crash.
 - That a negation reads the same with no apostrophe. The tests draw reviews with each word on the list.
 - Which runs of words are phrases, and so where a negated term ends, and that a number after "out of"
   doesn't help to make one. The tests compare those with a plain model.
+- Reading and refusing a list, where its wordings match, which of two wins, what a negated one counts
+  for, and which are reported. The tests compare those with the same model on drawn lists, and check
+  that shuffling the lines changes nothing. test/large.py tries a list of 750 lines.
 - Which spelling is shown, and the exact lean.
 - That the packer finds room beside a term's own place, and that the best size of type is chosen.
 - That the command hands each step's result to the next, and that the SVG, its scales, the table and
@@ -92,5 +123,8 @@ Before it saves, a run checks that `--out` isn't the file of reviews. If they ca
 checks that `--out` is new, empty, or an earlier poster or table. It's proved that no file is changed
 unless that check has passed, and the check itself is tested. It doesn't cover the shell's own
 redirections: `diffcloud r.csv > r.csv` empties the reviews before the program starts.
+
+A run also checks that `--out` isn't the list of terms, and that's proved and tested in the same way.
+It can't tell which file fed a list that came through a pipe.
 
 100,000 reviews of 30 words take about 9 seconds and 1.1 GB of memory.
