@@ -71,11 +71,11 @@ the runs that finish, and don't rule out a crash.
   and only a whole piece is counted. A term's counts are the numbers of each group's reviews that have
   it as a piece, however often they repeat it. Every piece that isn't all small words is a term, and
   no term is listed twice. Only `--min-reviews` and `--ignore` drop one.
-- **The list.** A piece counts for just one term, which is the list's if it gives one. So a review counts
-  once for a listed term, and those words count for no other. Where a wording of several words was
-  found, overlaps no other, has no negation among its words and doesn't start at the top of a scale,
-  no phrase splits it or runs on from it. Its piece starts with it, or with a negation. Finding the
-  wordings, and which line a piece belongs to, are only tested.
+- **The list.** A piece counts for just one term, which is the list's if it gives one. So a review
+  counts once for a listed term, and those words count for no other. Where a wording of several words
+  was found, overlaps no other, has no negation among its words and doesn't start at the top of a
+  scale, no phrase splits it or runs on from it. Its piece starts with it, or with a negation. Finding
+  the wordings, and which line a piece belongs to, are only tested.
 - **Negations.** A word that a negation reaches is in the same piece as that negation, unless it's a
   small word such as "only". Unless the list gives it a term, the piece counts as "not" and the words
   from that one on, whichever negation it was and whatever it passed. No plain term starts where a
