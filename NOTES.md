@@ -1,8 +1,8 @@
 # Notes
 
 ## Open questions about the spec
-- Should `--terms` put the apostrophe back in a first wording such as "Couldnt put it down"? It's
-  shown as typed, as the list's rules say. So rule 10 covers what a wording matches, and not its label.
+- Should `--csv` guard a cell that a spreadsheet would run as a formula or turn into a date, such as a
+  group named "=1+1" or "4-5"? It's written as it is, since the CSV has to hold just what the table does.
 
 ## Rules that must always hold
 1. A review counts once for a term, however often it repeats it.
@@ -12,18 +12,21 @@
 5. Every term is either drawn or listed as not fitting.
 6. A term that more reviews use is never drawn in smaller type.
 7. The reviews are never overwritten by the output, unless the shell redirects it there. Nor is the
-   file that `--terms` names.
+   file that `--terms` names. That goes for the CSV beside a poster too.
 8. An occurrence that a negation reaches counts for the negated term, or for the line of the list that
    has that negation as a wording, and never for the plain term.
 9. A review counts once for a negated term, in however many ways it words it. A wording that
    hides the negation or a small word in a hyphenated word is another term, as the rules below say.
 10. Leaving the apostrophe out of "wasn't", or another negation on the list below, changes nothing in
-    the table or the poster.
+    the table or the poster. But a list's first wording is shown as it's typed, even "Couldnt put it down".
 11. A number straight after "out of" never begins a term.
 12. Every `--ignore` either matches a term or is reported, and never both.
 13. A review counts once for a listed term, however many of its wordings it uses, and those words
     count for no other term.
 14. Reordering the list's lines changes nothing in the table or the poster.
+15. The CSV has just the terms, order and numbers that `--table` alone prints for the same reviews and
+    options.
+16. The poster is the same with `--csv` as without.
 
 ## Other rules that a user would notice
 - The shop puts each review in a group. The program doesn't guess who is an admirer.
@@ -75,6 +78,21 @@
 - If no term has enough reviews, no poster is written, and the exit code is 1.
 - `--out` replaces an existing file, all or nothing. If the reviews come through a pipe, it replaces
   only an earlier poster or table, or an empty file, since any other may have fed the pipe.
+
+### The CSV that `--csv` writes
+- It's UTF-8 with no byte order mark, and each row ends with a line feed. A cell is quoted only if it
+  has a comma, a double quote, a line feed or a carriage return. A group's name is written as it is,
+  even with a line break or another character that the table can't show.
+- With `--table` and no terms, it has just its first row. With a poster and no terms, neither file is
+  written.
+- A dot that begins the poster's name isn't an ending, so `.may` gets `.may.csv`. If `--out` is a link,
+  the CSV is beside the link.
+- If the CSV beside a poster would replace the reviews or the list, as in `may.csv --out may.svg --csv`,
+  the run exits with 2 and writes neither file (rule 7). Any other file of that name is replaced.
+- If the reviews come through a pipe, the CSV replaces only what `--out` would. With `--csv`, that
+  includes an earlier CSV of counts, unless it can itself be read as reviews of the same two groups.
+- The poster is saved first, and the terms that didn't fit are listed. If the CSV then can't be written,
+  or a link makes it the same file as the poster, the new poster stays and the exit code is 3.
 
 ### The list that `--terms` names
 - Each line is one term, with its wordings between bars. Blank lines are skipped, and so are those that
