@@ -26,6 +26,7 @@ data Options {
   width: poster.Width = 1600,         // the poster's width in pixels
   height: poster.Height = 1100,       // the poster's height in pixels
   table: Bool,                        // list the terms and their counts in place of the poster
+  csv: Bool,                          // write the table as CSV
   left: Text?,                        // the group to put on the left
   right: Text?,                       // the group to put on the right
   group_column: Text = "group",       // the column that has each review's group
@@ -144,7 +145,8 @@ fn run(options: Options) {
 
   used = terms.select(counted, options.min_reviews, options.ignore, list)
   if options.table {
-    return write(options, report.term_table(groups, used), input)
+    text = if options.csv { report.term_csv(groups, used) } else { report.term_table(groups, used) }
+    return write(options, text, input)
   }
 
   if used.is_empty() {

@@ -868,3 +868,74 @@ test "unused wordings change nothing else, and ignored or rare ones aren't unuse
     }
   })
 }
+
+const may_reviews = """
+  group,review
+  admirers,"A slow burn. Warm, funny."
+  admirers,Warm. A slow burn.
+  admirers,Funny. Warm.
+  doubters,Too long. Not funny.
+  doubters,"Flat, too long."
+  doubters,Wasn't funny. Flat. Too long.
+
+  """
+
+const may_counts = """
+  term,reviews,admirers,doubters,lean
+  too long,3,0,3,0.429
+  warm,3,3,0,-0.429
+  flat,2,0,2,0.334
+  funny,2,2,0,-0.334
+  not funny,2,0,2,0.334
+  slow burn,2,2,0,-0.334
+
+  """
+
+fn with_may_reviews(scene: fn()) {
+  scenarios.run(main, autostart: false, files: [("reviews.csv", may_reviews)], scene)
+}
+
+test "the table is printed or saved as CSV" with scenarios {
+  out = each("counts.csv", "counts.txt")
+  with_may_reviews(() => {
+    expect run_command("reviews.csv --table --csv") == CommandResult { stdout: may_counts }
+    expect run_command("reviews.csv --table --csv -o {out}") == CommandResult {}
+    expect read_file(out) == may_counts
+    expect (read_file("counts.csv") is none) == (out != "counts.csv")
+  })
+}
+
+test "the CSV follows the options that choose terms and sides" with scenarios {
+  with_may_reviews(() => {
+    expect run_command("reviews.csv --table --csv --left doubters --min-reviews 3 --ignore warm")
+      == CommandResult { stdout: "term,reviews,doubters,admirers,lean\ntoo long,3,3,0,-0.429\n" }
+    expect run_command("reviews.csv --table --csv --min-reviews 4")
+      == CommandResult { stdout: "term,reviews,admirers,doubters,lean\n" }
+  })
+}
+
+test "the CSV quotes terms and groups, and has a first wording as it's typed" with scenarios {
+  list = "Couldnt put it down\nFunny, Wise | funny | witty\n\"Wow\" | gorgeous\n"
+  input = [
+    `group,review`,
+    `"fans, mostly",Couldn't put it down. Witty.`,
+    `"fans, mostly",Could not put it down. Gorgeous. Café.`,
+    `"fans, mostly",Funny. Gorgeous.`,
+    `"the ""maybe"" shelf",Witty. Café.`,
+  ].join("\n")
+
+  rows = [
+    `term,reviews,"fans, mostly","the ""maybe"" shelf",lean`,
+    `"Funny, Wise",3,2,1,0.077`,
+    `"""Wow""",2,2,0,-0.200`,
+    `café,2,1,1,0.167`,
+    `Couldnt put it down,2,2,0,-0.200`,
+  ]
+
+  with_tool(() => {
+    expect run_with_list("--table --csv", list, input) == CommandResult {
+      stdout: "{rows.join("\n")}\n",
+      stderr: unused_warning("Funny, Wise") + unused_warning(`"Wow"`),
+    }
+  })
+}

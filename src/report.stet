@@ -8,7 +8,8 @@ import ./terms { Term }
 // A wider term sticks out of its column, so that one run-on word doesn't stretch every row.
 const max_column_width = 60
 
-pub fn term_table(groups: Groups, terms: [Term]) -> Text {
+// Returns each row's first cell, and its other cells. The first row has the headings.
+fn cells(groups: Groups, terms: [Term]) -> (List<Text>, List<List<Text>>) {
   var labels: List<Text> = ["term"]
   var counts: List<List<Text>> = [["reviews", groups.left.name, groups.right.name, "lean"]]
   for term in terms {
@@ -17,6 +18,11 @@ pub fn term_table(groups: Groups, terms: [Term]) -> Text {
     counts.push(["{term.reviews()}", "{term.left}", "{term.right}", lean])
   }
 
+  (labels, counts)
+}
+
+pub fn term_table(groups: Groups, terms: [Term]) -> Text {
+  (labels, counts) = cells(groups, terms)
   var width = 0
   for label in labels {
     label_width = unicode.display_width(label)
@@ -35,6 +41,23 @@ pub fn term_table(groups: Groups, terms: [Term]) -> Text {
 pub fn is_term_table(text: Str) -> Bool {
   headings = text.cut('\n').0.split(' ').filter(word => not word.is_empty())
   headings is ["term", "reviews", _, _, _, ..] and headings.last() == "lean"
+}
+
+// Has the same cells as `term_table`.
+pub fn term_csv(groups: Groups, terms: [Term]) -> Text {
+  (labels, counts) = cells(groups, terms)
+  var text = ""
+  for at, row in counts {
+    text.add("{csv_cell(labels[at])},{row.map(cell => csv_cell(cell)).join(",")}\n")
+  }
+
+  text
+}
+
+// A csv.Writer would also quote a cell that starts with a byte order mark.
+fn csv_cell(cell: Str) -> Text {
+  if not cell.bytes.any(byte => byte is ',' | '"' | '\n' | '\r') { return cell }
+  "\"{cell.replace("\"", "\"\"")}\""
 }
 
 // Says how many terms were drawn, and names every one that wasn't.

@@ -1,3 +1,4 @@
+import csv
 import ./reviews { Group }
 
 const groups = Groups {
@@ -26,4 +27,21 @@ test "wide letters line up, and a group's name can't add a row" {
     本          3    1        2  0.125
 
     """
+}
+
+test "a cell is quoted only for a comma, a double quote or a line break" {
+  for plain in ["a b", " a ", "a;b\tc", "wasn't", "=1+1", "\u{feff}a", `\.`, "本"] {
+    expect csv_cell(plain) == plain
+  }
+
+  for quoted in ["a,b", "a\nb", "a\rb", "a\r\nb"] { expect csv_cell(quoted) == "\"{quoted}\"" }
+  expect csv_cell(`a "b"`) == `"a ""b"""`
+}
+
+test "any term and any group's name can be read back from the CSV" (labels: [Text], name: Text) {
+  named = Groups { ..groups, left: Group { name, reviews: [] } }
+  terms = labels.map(label => Term { key: label, label, left: 1000, right: 2, lean: -125 })
+  var rows: List<List<Text>> = [["term", "reviews", name, "critics", "lean"]]
+  for label in labels { rows.push([label, "1002", "1000", "2", "-0.125"]) }
+  expect csv.rows(term_csv(named, terms), ',') == rows
 }
