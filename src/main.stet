@@ -10,11 +10,14 @@ import ./reviews
 import ./term_list { TermList }
 import ./terms
 
-// The program changes no file but by one save, and only once that's known to spare the reviews
-// and the list of terms.
+// The program changes no file but by a save, and only once that file is known to be neither the
+// reviews nor the list of terms.
 claim never uses files except [files.read, io.save_or_print]
-claim before io.save_or_print(_, _) { last overwrite_risk returned none }
-claim before io.save_or_print(_, _) { last out_is_the_list returned false }
+claim before io.save_or_print(saved, _) { overwrite_risk(path: saved) returned none }
+claim before io.save_or_print(saved, _) { is_the_list(path: saved) returned false }
+
+// What a message calls the CSV that's saved with a poster.
+const beside_name = "the .csv file beside --out"
 
 type Positive = Int where it >= 1, "has to be at least 1"
 
@@ -26,7 +29,7 @@ data Options {
   width: poster.Width = 1600,         // the poster's width in pixels
   height: poster.Height = 1100,       // the poster's height in pixels
   table: Bool,                        // list the terms and their counts in place of the poster
-  csv: Bool,                          // write the table as CSV
+  csv: Bool,                          // write the table as CSV, or save that beside the poster
   left: Text?,                        // the group to put on the left
   right: Text?,                       // the group to put on the right
   group_column: Text = "group",       // the column that has each review's group
@@ -71,10 +74,26 @@ fn read_input(file: cli.File?) -> Input {
   Input { bytes: redirected.read_all(), source: redirected.stat() }
 }
 
-fn out_is_the_list(options: Options) -> Bool {
-  (some(out), some(list)) = (options.out, options.terms) else return false
-  io.is_same_file(out.path(), list.path()) catch e { fail Failure.write_failed("{e}") }
+// Returns where the CSV is saved beside the poster, or none if the run doesn't save both.
+fn csv_beside_poster(options: Options) -> Path? {
+  if not options.csv or options.table { return none }
+  out = options.out else fail Failure.bad_option("a poster with --csv needs an --out")
+  if out.text().lower_ascii().ends_with(".csv") {
+    fail Failure.bad_option("a poster with --csv needs an --out that doesn't end in .csv")
+  }
+
+  beside = out.setting().with_extension("csv")
+    else fail Failure.write_failed("--out isn't the name of a file")
+  path: Path = "{beside}"
+  path
 }
+
+fn is_same_file(first: Path?, second: Path?) -> Bool {
+  (some(one), some(other)) = (first, second) else return false
+  io.is_same_file(one, other) catch e { fail Failure.write_failed("{e}") }
+}
+
+fn is_the_list(path: Path?, options: Options) -> Bool { is_same_file(path, options.terms?.path()) }
 
 fn read_list(file: cli.File?) -> TermList {
   named = file else return TermList()
@@ -95,29 +114,30 @@ fn parse_groups(input: Input, options: Options) -> reviews.Groups {
   }
 }
 
-// Says why saving to `--out` could lose the reviews, or returns none if it's safe.
-fn overwrite_risk(options: Options, input: Input) -> Text? {
-  out = try options.out
-  existing = try io.stat(out.path())
+// Says why saving to this file could lose the reviews, or returns none if it's safe.
+fn overwrite_risk(path: Path?, input: Input) -> Text? {
+  out = try path
+  existing = try io.stat(out)
   if input.source is some(source) {
-    if existing.is_same_file(source) { return "--out is the file of reviews" }
+    if existing.is_same_file(source) { return "is the file of reviews" }
     if source.kind == :file { return none }
   }
 
   // A pipe doesn't say which file fed it, and may have unpacked or converted that file on the way.
   if existing.kind != :file { return none }
-  text = io.read(out.path()).utf8_lossy()
+  text = io.read(out).utf8_lossy()
   if text.is_empty() or poster.is_poster(text) or report.is_term_table(text) { return none }
-  "--out isn't an earlier poster or table, and may be the file that was piped in"
+  "isn't an earlier poster or table, and may be the file that was piped in"
 }
 
-fn write(options: Options, output: Str, input: Input) {
-  {
-    if overwrite_risk(options, input) is some(risk) { fail Failure.bad_option(risk) }
-    io.save_or_print(options.out?.path(), add => add(output))
-  } catch io.Error(e) {
-    fail Failure.write_failed("{e}")
-  }
+// `name` is what the message calls the file.
+fn spare_reviews(name: Str, path: Path?, input: Input) {
+  risk = overwrite_risk(path, input) catch e { fail Failure.write_failed("{e}") }
+  if risk is some(reason) { fail Failure.bad_option("{name} {reason}") }
+}
+
+fn write(path: Path?, output: Str) {
+  io.save_or_print(path, add => add(output)) catch e { fail Failure.write_failed("{e}") }
 }
 
 fn warn(message: Str) {
@@ -126,8 +146,14 @@ fn warn(message: Str) {
 }
 
 fn run(options: Options) {
+  out = options.out?.path()
+  beside = csv_beside_poster(options)
   list = read_list(options.terms)
-  if out_is_the_list(options) { fail Failure.bad_option("--out is the list of terms") }
+  if is_the_list(out, options) { fail Failure.bad_option("--out is the list of terms") }
+  if is_the_list(beside, options) {
+    fail Failure.bad_option("{beside_name} is the list of terms")
+  }
+
   input = read_input(options.file) catch e { fail Failure.read_failed("{e}") }
   groups = parse_groups(input, options)
   if groups.skipped > 0 {
@@ -146,17 +172,28 @@ fn run(options: Options) {
   used = terms.select(counted, options.min_reviews, options.ignore, list)
   if options.table {
     text = if options.csv { report.term_csv(groups, used) } else { report.term_table(groups, used) }
-    return write(options, text, input)
+    spare_reviews("--out", out, input)
+    return write(out, text)
   }
 
   if used.is_empty() {
     fail Failure.bad_reviews("there are no terms to draw with --min-reviews {options.min_reviews}")
   }
 
+  spare_reviews("--out", out, input)
+  spare_reviews(beside_name, beside, input)
   page = poster.Page { width: options.width, height: options.height }
   cloud = layout.lay_out(used, page.cloud_area(), page.largest_size())
-  write(options, poster.draw(cloud, groups, options.title, page), input)
+  write(out, poster.draw(cloud, groups, options.title, page))
   io.print_error(report.summary(cloud, groups))
+  if beside is none { return }
+
+  // A link from one name to the other may have led nowhere until the poster was saved.
+  if is_same_file(beside, out) {
+    fail Failure.write_failed("{beside_name} is the poster itself")
+  }
+
+  write(beside, report.term_csv(groups, used))
 }
 
 fn report_error(exit_code: u8, message: Str) -> u8 {

@@ -939,3 +939,107 @@ test "the CSV quotes terms and groups, and has a first wording as it's typed" wi
     }
   })
 }
+
+const drew_may = CommandResult { stderr: "Drew 6 of 6 terms.\n" }
+
+test "the CSV is saved beside the same poster, under its name" with scenarios {
+  (out, beside) = each(
+    ("window/may.v2.svg", "window/may.v2.csv"),
+    ("poster", "poster.csv"),
+    ("old.csv/poster", "old.csv/poster.csv"),
+    ("may.csv.svg", "may.csv.csv"),
+    ("postercsv", "postercsv.csv"),
+    ("may.", "may.csv"),
+    (".may", ".may.csv"),
+  )
+  with_may_reviews(() => {
+    for folder in ["window", "old.csv"] { write_file("{folder}/kept", "") }
+    expect run_command("reviews.csv --out {out}") == drew_may and read_file(beside) is none
+    expect run_command("reviews.csv --out {out} --csv") == drew_may
+    expect read_file(out) == run_command("reviews.csv").stdout
+    expect read_file(beside) == may_counts
+  })
+}
+
+test "the saved CSV can be read as CSV" with scenarios {
+  stdout = """
+    term       reviews  2  3    lean
+    burn             1  1  0  -0.143
+    flat             1  1  0  -0.143
+    funny            1  1  0  -0.143
+    long             1  0  1   0.250
+    not funny        1  1  0  -0.143
+    slow             1  1  0  -0.143
+    warm             1  0  1   0.250
+
+    """
+
+  with_may_reviews(() => {
+    expect run_command("reviews.csv --out may.v2.svg --csv") == drew_may
+    expect run_command(
+      "may.v2.csv --table --group-column reviews --review-column term --min-reviews 1"
+    ) == CommandResult { stdout }
+  })
+}
+
+test "the same command brings both files up to date" with scenarios {
+  with_may_reviews(() => {
+    expect run_command("reviews.csv -o may.svg --csv") == drew_may
+    write_file("reviews.csv", few_reviews)
+    expect run_command("reviews.csv -o may.svg --csv").exit_code == 0
+    expect read_file("may.svg") == run_command("reviews.csv").stdout
+    expect read_file("may.csv") == run_command("reviews.csv --table --csv").stdout
+  })
+}
+
+test "a poster with --csv needs an --out that doesn't end in .csv" with scenarios {
+  out = each("poster.csv", "poster.CSV", "poster.cSv", ".csv")
+  with_may_reviews(() => {
+    expect run_command("reviews.csv --csv") == refusal(2, "a poster with --csv needs an --out")
+    expect run_command("reviews.csv --out {out} --csv")
+      == refusal(2, "a poster with --csv needs an --out that doesn't end in .csv")
+    expect read_file(out) is none and read_file("poster.csv") is none
+    expect run_command("reviews.csv --out {out}") == drew_may
+  })
+}
+
+test "with no terms to draw, neither file is written" with scenarios {
+  with_may_reviews(() => {
+    expect run_command("reviews.csv -o may.svg --csv --min-reviews 4")
+      == refusal(1, "there are no terms to draw with --min-reviews 4")
+    expect read_file("may.svg") is none and read_file("may.csv") is none
+  })
+}
+
+test "the CSV doesn't overwrite the reviews or the list, and then no poster is saved"
+    with scenarios {
+  with_may_reviews(() => {
+    write_file("list.csv", "warm")
+    expect run_command("reviews.csv -o {each("reviews.svg", "./reviews")} --csv")
+      == refusal(2, "the .csv file beside --out is the file of reviews")
+    expect run_command("-o reviews.svg --csv", input: may_reviews) == refusal(
+      2,
+      "the .csv file beside --out isn't an earlier poster or table, and may be the file that was piped in",
+    )
+    expect run_command("reviews.csv --terms list.csv -o list.svg --csv")
+      == refusal(2, "the .csv file beside --out is the list of terms")
+    expect run_command("reviews.csv --table --csv -o reviews.csv")
+      == refusal(2, "--out is the file of reviews")
+
+    expect read_file("reviews.csv") == may_reviews and read_file("list.csv") == "warm"
+    expect ["reviews.svg", "reviews", "list.svg"].all(name => read_file(name) is none)
+  })
+}
+
+test "a poster or a CSV that can't be saved is reported" with scenarios {
+  with_may_reviews(() => {
+    for folder in ["a.svg", "b.csv"] { write_file("{folder}/kept", "") }
+    expect run_command("reviews.csv -o a.svg --csv").exit_code == 3 and read_file("a.csv") is none
+    expect run_command("reviews.csv -o . --csv") == refusal(3, "--out isn't the name of a file")
+
+    result = run_command("reviews.csv -o b.svg --csv")
+    expect result.exit_code == 3
+    expect result.stderr.starts_with("{drew_may.stderr}diffcloud: \"b.csv\": ")
+    expect read_file("b.svg") == run_command("reviews.csv").stdout
+  })
+}

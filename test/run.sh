@@ -63,4 +63,35 @@ echo old > poster.svg
 "$PROGRAM" -o poster.svg < in.csv
 cmp out poster.svg
 
+# The CSV goes beside the poster, even outside the working folder.
+"$PROGRAM" in.csv --table --csv > counts
+mkdir here window
+(cd here && "$PROGRAM" ../in.csv -o ../window/may.v2.svg --csv)
+cmp out window/may.v2.svg
+cmp counts window/may.v2.csv
+
+# It doesn't overwrite the reviews or the list, through a link or when they come by standard input.
+ln -s in.csv to-reviews.csv
+ln -s terms.txt to-list.csv
+for arguments in 'in.csv -o to-reviews.svg' '-o in.svg' '--terms terms.txt -o to-list.svg'; do
+  code=0
+  "$PROGRAM" $arguments --csv < in.csv 2> err || code=$?
+  test "$code" = 2
+  grep -q 'beside --out is the' err
+  test ! -e "${arguments##* }"
+  cmp in.csv kept.csv
+  grep -qx 'Warm | kind' terms.txt
+done
+
+# Nor the poster, through a link that leads nowhere at first.
+ln -s a.svg a.csv
+ln -s b.csv b.svg
+for name in a.svg b.svg a.svg b.svg; do
+  code=0
+  "$PROGRAM" in.csv -o $name --csv 2> err || code=$?
+  test "$code" = 3
+  grep -q 'is the poster itself' err
+  cmp out $name
+done
+
 "$PROGRAM" --help | grep -q usage
