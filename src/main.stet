@@ -114,8 +114,22 @@ fn parse_groups(input: Input, options: Options) -> reviews.Groups {
   }
 }
 
+// Whether the text is the CSV of an earlier run. That can be read as reviews too, by naming its
+// columns, so one that has reviews of both groups doesn't count.
+fn is_earlier_csv(text: Str, options: Options, groups: reviews.Groups) -> Bool {
+  if not report.is_term_csv(text) { return false }
+  both = reviews.Selection {
+    ..options.selection(),
+    left: groups.left.name,
+    right: groups.right.name,
+  }
+
+  _ = reviews.parse(text, both) catch _ { return true }
+  false
+}
+
 // Says why saving to this file could lose the reviews, or returns none if it's safe.
-fn overwrite_risk(path: Path?, input: Input) -> Text? {
+fn overwrite_risk(path: Path?, options: Options, input: Input, groups: reviews.Groups) -> Text? {
   out = try path
   existing = try io.stat(out)
   if input.source is some(source) {
@@ -127,12 +141,13 @@ fn overwrite_risk(path: Path?, input: Input) -> Text? {
   if existing.kind != :file { return none }
   text = io.read(out).utf8_lossy()
   if text.is_empty() or poster.is_poster(text) or report.is_term_table(text) { return none }
+  if options.csv and is_earlier_csv(text, options, groups) { return none }
   "isn't an earlier poster or table, and may be the file that was piped in"
 }
 
 // `name` is what the message calls the file.
-fn spare_reviews(name: Str, path: Path?, input: Input) {
-  risk = overwrite_risk(path, input) catch e { fail Failure.write_failed("{e}") }
+fn spare_reviews(name: Str, path: Path?, options: Options, input: Input, groups: reviews.Groups) {
+  risk = overwrite_risk(path, options, input, groups) catch e { fail Failure.write_failed("{e}") }
   if risk is some(reason) { fail Failure.bad_option("{name} {reason}") }
 }
 
@@ -172,7 +187,7 @@ fn run(options: Options) {
   used = terms.select(counted, options.min_reviews, options.ignore, list)
   if options.table {
     text = if options.csv { report.term_csv(groups, used) } else { report.term_table(groups, used) }
-    spare_reviews("--out", out, input)
+    spare_reviews("--out", out, options, input, groups)
     return write(out, text)
   }
 
@@ -180,8 +195,8 @@ fn run(options: Options) {
     fail Failure.bad_reviews("there are no terms to draw with --min-reviews {options.min_reviews}")
   }
 
-  spare_reviews("--out", out, input)
-  spare_reviews(beside_name, beside, input)
+  spare_reviews("--out", out, options, input, groups)
+  spare_reviews(beside_name, beside, options, input, groups)
   page = poster.Page { width: options.width, height: options.height }
   cloud = layout.lay_out(used, page.cloud_area(), page.largest_size())
   write(out, poster.draw(cloud, groups, options.title, page))

@@ -559,7 +559,10 @@ type Contents = List<u8> where not it.is_empty()
 test "piped reviews replace nothing that the program didn't write" (kept: Contents) with scenarios {
   with_tool(() => {
     write_file("kept", kept)
-    expect run_command(each("-o kept", "-o kept --table"), input: few_reviews).exit_code == 2
+    expect run_command(
+      each("-o kept", "-o kept --table", "-o kept --table --csv"),
+      input: few_reviews,
+    ).exit_code == 2
     expect scenarios.read_file_bytes("kept") == kept
   })
 }
@@ -1041,5 +1044,52 @@ test "a poster or a CSV that can't be saved is reported" with scenarios {
     expect result.exit_code == 3
     expect result.stderr.starts_with("{drew_may.stderr}diffcloud: \"b.csv\": ")
     expect read_file("b.svg") == run_command("reviews.csv").stdout
+  })
+}
+
+test "the same command brings an earlier CSV up to date from piped reviews too" with scenarios {
+  command = each("-o may.svg --csv", "-o may.csv --table --csv")
+  with_may_reviews(() => {
+    expect run_command(command, input: few_reviews).exit_code == 0
+    expect run_command(command, input: may_reviews).exit_code == 0
+    expect read_file("may.csv") == may_counts
+  })
+}
+
+test "without --csv, piped reviews don't replace an earlier CSV" with scenarios {
+  with_may_reviews(() => {
+    write_file("may.csv", may_counts)
+    expect run_command("-o may.csv {each("", "--table")}", input: few_reviews).exit_code == 2
+    expect read_file("may.csv") == may_counts
+  })
+}
+
+test "an earlier CSV isn't overwritten if it's piped in as the reviews" with scenarios {
+  // By lean, the whole file has four groups, though only two came through.
+  (group_column, piped) =
+    each(("reviews", may_counts), ("lean", may_counts.lines()[..3].join("\n")))
+  options = "--group-column {group_column} --review-column term --min-reviews 1 --csv"
+  with_may_reviews(() => {
+    write_file("may.csv", may_counts)
+    expect run_command(
+      "{options} {each("-o may.svg", "-o may.csv --table")}",
+      input: piped,
+    ).exit_code == 2
+    expect read_file("may.csv") == may_counts and read_file("may.svg") is none
+  })
+}
+
+test "piped reviews don't replace a file that's only like an earlier CSV" with scenarios {
+  kept = each(
+    "term,reviews,group\nspring,Warm.,fans\n",
+    "term,reviews,group,stars,year\n",
+    "term,reviews,group,stars,lean\nspring,Warm.,fans,5,1\n",
+    "{may_counts}{few_reviews}",
+    "{may_counts}\"unclosed",
+  )
+  with_may_reviews(() => {
+    write_file("may.csv", kept)
+    expect run_command("-o may.svg --csv", input: few_reviews).exit_code == 2
+    expect read_file("may.csv") == kept and read_file("may.svg") is none
   })
 }

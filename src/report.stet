@@ -1,4 +1,5 @@
 // What the command says in plain text.
+import csv
 import unicode
 import ./layout { Cloud }
 import ./lean { full_lean }
@@ -58,6 +59,14 @@ pub fn term_csv(groups: Groups, terms: [Term]) -> Text {
 fn csv_cell(cell: Str) -> Text {
   if not cell.bytes.any(byte => byte is ',' | '"' | '\n' | '\r') { return cell }
   "\"{cell.replace("\"", "\"\"")}\""
+}
+
+// Whether the text has the headings of a `term_csv`, and then only terms with their numbers.
+pub fn is_term_csv(text: Str) -> Bool {
+  if not text.starts_with("term,reviews,") { return false }
+  rows = csv.rows(text, ',') catch _ { return false }
+  rows is [[_, _, _, _, "lean"], ..]
+    and rows[1..].all(row => row.size == 5 and row[1..].all(cell => cell.to_float() is not none))
 }
 
 // Says how many terms were drawn, and names every one that wasn't.

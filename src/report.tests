@@ -1,4 +1,3 @@
-import csv
 import ./reviews { Group }
 
 const groups = Groups {
@@ -44,4 +43,5 @@ test "any term and any group's name can be read back from the CSV" (labels: [Tex
   var rows: List<List<Text>> = [["term", "reviews", name, "critics", "lean"]]
   for label in labels { rows.push([label, "1002", "1000", "2", "-0.125"]) }
   expect csv.rows(term_csv(named, terms), ',') == rows
+  expect is_term_csv(term_csv(named, terms))
 }
