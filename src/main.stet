@@ -13,6 +13,7 @@ import ./terms
 // The program changes no file but by a save, and only once that file is known to be neither the
 // reviews nor the list of terms.
 claim never uses files except [files.read, io.save_or_print]
+claim never uses files except [files.read, run]
 claim before io.save_or_print(saved, _) { overwrite_risk(path: saved) returned none }
 claim before io.save_or_print(saved, _) { is_the_list(path: saved) returned false }
 
@@ -76,6 +77,8 @@ fn read_input(file: cli.File?) -> Input {
 
 // Returns where the CSV is saved beside the poster, or none if the run doesn't save both.
 fn csv_beside_poster(options: Options) -> Path? {
+  claim if succeeds { (result is not none) == (options.csv and not options.table) }
+
   if not options.csv or options.table { return none }
   out = options.out else fail Failure.bad_option("a poster with --csv needs an --out")
   if out.text().lower_ascii().ends_with(".csv") {
@@ -161,6 +164,12 @@ fn warn(message: Str) {
 }
 
 fn run(options: Options) {
+  // It saves only to --out and to the CSV beside a poster.
+  claim before io.save_or_print(saved, _) {
+    identical(saved, options.out?.path())
+      or (options.csv and not options.table and csv_beside_poster returned saved)
+  }
+
   out = options.out?.path()
   beside = csv_beside_poster(options)
   list = read_list(options.terms)
