@@ -1093,3 +1093,45 @@ test "piped reviews don't replace a file that's only like an earlier CSV" with s
     expect read_file("may.csv") == kept and read_file("may.svg") is none
   })
 }
+
+// What a review may say. The last is too wide for a poster.
+const remarks: List<Text> = ["Warm", "not warm", "slow burn", "witty", "Café", "ha".repeat(100)]
+
+type Remark = Int where 0 <= it < 6
+type Reviews = List<List<Remark>> where it.size <= 6
+
+fn rows_of(group: Str, said: Reviews) -> Text {
+  said.map(review => "{group},The. {review.map(at => remarks[at]).join(". ")}\n").join("")
+}
+
+test "--csv has the table's rows, and leaves the poster alone" (left: Reviews, right: Reviews)
+    with scenarios {
+  input = "group,review\n{rows_of("fans", left)}{rows_of("critics", right)}"
+  options = each("", "--min-reviews 1 --left fans --ignore warm --terms terms.txt")
+  with_tool(() => {
+    write_file("terms.txt", `"Wit", dry | witty`)
+    plain = run_command("{options} --table", input: input)
+    printed = run_command("{options} --table --csv", input: input)
+    expect CommandResult { ..printed, stdout: plain.stdout } == plain
+    expect csv.rows(printed.stdout, ',').map(row => row.join(" "))
+      == plain.stdout.lines().map(line => line.words().list().join(" "))
+
+    alone = run_command("{options} -o alone.svg", input: input)
+    expect run_command("{options} -o both.svg --csv", input: input) == alone
+    expect read_file("both.svg") == read_file("alone.svg")
+    expect read_file("both.csv") == if alone.exit_code == 0 { printed.stdout } else { none }
+  })
+}
+
+test "whatever fails, each file is whole, and success means that both were saved" with scenarios {
+  with_may_reviews(() => {
+    poster = run_command("reviews.csv").stdout
+    for name in ["may.svg", "may.csv"] { write_file(name, "old") }
+    exit_code = simulate(() => run_command("reviews.csv -o may.svg --csv").exit_code)
+    expect read_file("may.svg") == poster or (exit_code != 0 and read_file("may.svg") == "old")
+    expect read_file("may.csv") == may_counts or (exit_code != 0 and read_file("may.csv") == "old")
+
+    expect run_command("reviews.csv -o may.svg --csv") == drew_may
+    expect read_file("may.svg") == poster and read_file("may.csv") == may_counts
+  })
+}

@@ -10,6 +10,7 @@ import re
 import subprocess
 from collections import Counter, defaultdict, namedtuple
 from fractions import Fraction
+from pathlib import Path
 from xml.etree import ElementTree
 
 SVG = "{http://www.w3.org/2000/svg}"
@@ -108,6 +109,16 @@ def read_table(lines, sides):
     return [Term(label, *(int(cell.replace(".", "")) for cell in cells)) for label, *cells in rows]
 
 
+def check_csv(terms, sides, poster, *options):
+    """With --csv, the poster and the messages are the same, and the CSV has every term."""
+    rows = [["term", "reviews", *sides, "lean"]]
+    rows += [[*map(str, term[:4]), f"{term.lean / 1000:.3f}"] for term in terms]
+    done = run(*options, "--csv", "--out", "poster.svg")
+    assert (done.stdout, done.stderr) == ("", poster.stderr)
+    assert Path("poster.svg").read_bytes() == poster.stdout.encode()
+    assert Path("poster.csv").read_bytes() == "".join(",".join(r) + "\n" for r in rows).encode()
+
+
 def number(element, name):
     return int(element.get(name))
 
@@ -190,8 +201,9 @@ def run(*options):
 def check_poster(counts, wordings, width, height, sides=tuple(SIZES), min_reviews=2):
     """Returns the labels of the terms that were drawn, and of those that weren't."""
     terms = expected_terms(counts, wordings, sides, min_reviews)
-    page = ["--width", width, "--height", height]
-    done = run(*page, "--left", sides[0], "--min-reviews", min_reviews)
+    options = ["--width", width, "--height", height, "--left", sides[0], "--min-reviews", min_reviews]
+    done = run(*options)
+    check_csv(terms, sides, done, *options)
     poster = ElementTree.fromstring(done.stdout)
     assert poster.get("viewBox") == f"0 0 {width} {height}"
 
