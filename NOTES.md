@@ -77,7 +77,8 @@
 - In a table, a term that's wider than 60 characters sticks out of its column.
 - If no term has enough reviews, no poster is written, and the exit code is 1.
 - `--out` replaces an existing file, all or nothing. If the reviews come through a pipe, it replaces
-  only an earlier poster or table, or an empty file, since any other may have fed the pipe.
+  only an earlier poster or table, or an empty file, since any other may have fed the pipe. `--csv` adds
+  one more kind, below.
 
 ### The CSV that `--csv` writes
 - It's UTF-8 with no byte order mark, and each row ends with a line feed. A cell is quoted only if it

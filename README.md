@@ -9,6 +9,7 @@ Build it with `stet release -o out/diffcloud`, and try it on the sample:
     out/diffcloud examples/reviews.csv --left doubters --ignore book --min-reviews 3 -o poster.svg
     out/diffcloud examples/reviews.csv --table
     out/diffcloud examples/reviews.csv --terms examples/terms.txt -o poster.svg
+    out/diffcloud examples/reviews.csv -o poster.svg --csv
 
 The reviews are a CSV file in UTF-8, with a `group` column and a `review` column:
 
@@ -23,6 +24,21 @@ for a wrong option, a wrong list or an unreadable file, and 3 if the output can'
 
 An `--ignore` that matches no term is reported on standard error, and the run goes on. Give the term
 as `--table` shows it: `--ignore "salt lantern"`, and not `--ignore "The Salt Lantern"`.
+
+## Counts for a spreadsheet
+`--table --csv` writes the table as CSV, to standard output or to `--out`:
+
+    term,reviews,admirers,doubters,lean
+    ending,10,7,3,-0.187
+    characters,9,6,3,-0.132
+
+With a poster, `--csv` saves that beside it, with a row for every term, even those that didn't fit.
+So `-o window/may.svg --csv` saves window/may.svg and window/may.csv, and the same command later
+replaces both. It needs an `--out` that doesn't end in `.csv`.
+
+Name the poster differently from the reviews. `may.csv -o may.svg --csv` is refused, with nothing
+written, since the counts would replace the reviews. Any other may.csv is replaced, so keep a
+spreadsheet that you've edited under another name.
 
 ## Correcting the terms
 `--terms FILE` names a list in UTF-8. Each line is one term, with `|` between the wordings that count
@@ -98,6 +114,9 @@ the runs that finish, and don't rule out a crash.
   the terms before it. That place is on the poster unless the term is over half as wide as the cloud.
   The most used term is always drawn, unless it's about that wide, or about as tall as the cloud.
 
+It's also proved that a run saves no file but `--out` and, for a poster with `--csv`, the one that it
+chose for the CSV. Choosing that name is only tested.
+
 ## What's only tested
 - Reading the CSV, splitting words, and folding variants, which decides what counts as the same term,
   for `--ignore` too.
@@ -114,17 +133,21 @@ the runs that finish, and don't rule out a crash.
 - That the command hands each step's result to the next, and that the SVG, its scales, the table and
   both lists of what didn't fit show what was decided. test/large.py checks those against its own
   counts, for 10,000 reviews with phrases, variants and negations, on six sizes of page.
+- That the CSV has just the table's terms, order and numbers, that its cells are quoted rightly, and
+  that `--csv` leaves the poster the same. The tests compare those on drawn reviews, and test/large.py
+  does on 10,000.
 - The sizes of the letters. They're those of bold Helvetica, and are estimates for all but ASCII
   letters and their accented forms. Only the plain ASCII ones are compared with a real font's. The SVG
   holds each term and heading to its measured width in any font, but not to its height.
 
 ## What's checked on each run
-Before it saves, a run checks that `--out` isn't the file of reviews. If they came through a pipe, it
-checks that `--out` is new, empty, or an earlier poster or table. It's proved that no file is changed
-unless that check has passed, and the check itself is tested. It doesn't cover the shell's own
-redirections: `diffcloud r.csv > r.csv` empties the reviews before the program starts.
+Before it saves, a run checks that neither `--out` nor the CSV beside it is the file of reviews. If
+they came through a pipe, it checks that each is new, empty, or an earlier poster or table, or with
+`--csv` an earlier CSV of counts. It's proved that no file is changed unless that check has passed for
+that file, and the check itself is tested. It doesn't cover the shell's own redirections:
+`diffcloud r.csv > r.csv` empties the reviews before the program starts.
 
-A run also checks that `--out` isn't the list of terms, and that's proved and tested in the same way.
+A run also checks that neither is the list of terms, and that's proved and tested in the same way.
 It can't tell which file fed a list that came through a pipe.
 
 100,000 reviews of 30 words take about 9 seconds and 1.1 GB of memory.
