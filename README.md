@@ -83,39 +83,42 @@ for it. This one, examples/terms.txt, is for the sample:
 The proofs start from each review's words, and end at the point where each term is drawn. They cover
 the runs that finish, and don't rule out a crash.
 
-- **Counts.** Each word lands in exactly one piece of its review, such as a phrase or a single word,
-  and only a whole piece is counted. A term's counts are the numbers of each group's reviews that have
-  it as a piece, however often they repeat it. Every piece that isn't all small words is a term, and
-  no term is listed twice. Only `--min-reviews` and `--ignore` drop one.
-- **The list.** A piece counts for just one term, which is the list's if it gives one. So a review
-  counts once for a listed term, and those words count for no other. Where a wording of several words
-  was found, overlaps no other, has no negation among its words and doesn't start at the top of a
-  scale, no phrase splits it or runs on from it. Its piece starts with it, or with a negation. Finding
-  the wordings, and which line a piece belongs to, are only tested.
+A review is cut into *pieces*, each a phrase or a single word. Which words are variants, small words or
+negations, and which make a phrase, is only tested. So it isn't proved that two reviews which say the
+same thing count for the same terms. At present "feel-good story" and "feel good story" may not
+(REVIEWS.md).
+
+- **Counts.** Each word is in exactly one piece, and only a whole piece is counted. A review counts once
+  for a term, however many of its pieces are that term. Every piece that isn't all small words is a
+  term, and no term appears twice. Only `--min-reviews` and `--ignore` drop one.
+- **The list.** A piece that matches a line of the list counts for that line, and for no other term. A
+  wording of several words is kept whole: no detected phrase splits it or adds to it, though a negation
+  may come before it. That isn't proved for a wording that overlaps another, has a negation in it, or
+  starts at a number straight after "out of". Finding the wordings, and which line a piece matches, are
+  only tested.
 - **Negations.** A word that a negation reaches is in the same piece as that negation, unless it's a
-  small word such as "only". Unless the list gives it a term, the piece counts as "not" and the words
-  from that one on, whichever negation it was and whatever it passed. No plain term starts where a
-  negation reaches, not even a phrase such as "well written". Words with a hyphen between them are one
-  word here.
-- **Ratings.** No term starts at a word that was found to be a number straight after "out of". Finding
-  those is only tested.
-- **`--ignore`.** One is found to match no term if it would drop none by itself, with no
-  `--min-reviews`, and only then. Printing the warnings is only tested.
+  small word such as "only". The piece counts for the negated term, however the negation is worded,
+  unless it matches a line of the list. No plain term starts where a negation reaches, not even a
+  phrase such as "well written". A hyphenated word is one word here.
+- **Ratings.** No term starts at a number straight after "out of". Recognizing those numbers is only
+  tested.
+- **`--ignore`.** An `--ignore` is picked for a warning if it matches no term, however rare, and only
+  then. Printing the warning is only tested.
 - **Sides.** A term leans toward the group in which a larger share of reviews use it, and is even only
   if the shares are equal. A term that n reviews use leans by at most n / (n + 2), rounded up to a
-  thousandth. Its middle is on the side that it leans to, and an even term is centered on the line.
-  Packing moves it by a twelfth of the axis at most, and never puts more of it across the line.
+  thousandth. Its middle is on the side that it leans to, though a wide term may lie across the center
+  line. An even term is centered on that line. Packing moves a term by a twelfth of the axis at most,
+  and never puts more of it across the line.
 - **Sizes.** A letter's area is in proportion to the term's reviews, with the size rounded down. So a
   term that more reviews use never gets smaller type. None is drawn smaller than 12 pixels.
 - **No overlap.** As measured, no two terms' letters overlap on the page, and all are between the
   margins, below the space for the headings and above the axis.
-- **What's left out.** Every term gets a place, or is among those that didn't fit. One is left out only
-  if it's too small, or if there's no height at which it fits at its own place on the axis, among
-  the terms before it. That place is on the poster unless the term is over half as wide as the cloud.
-  The most used term is always drawn, unless it's about that wide, or about as tall as the cloud.
-
-It's also proved that a run saves no file but `--out` and, for a poster with `--csv`, the one that it
-chose for the CSV. Choosing that name is only tested.
+- **What's left out.** Every term gets a place, or is among those that didn't fit. A term is left out
+  only if its type would be under 12 pixels, if the terms before it leave no room above or below its
+  place on the axis, or if it's over half as wide as the cloud. The most used term is always drawn,
+  unless it's about that wide, or about as tall as the cloud.
+- **Files.** A run saves no file but `--out` and, for a poster with `--csv`, one file for the counts.
+  That file's name is only tested.
 
 ## What's only tested
 - Reading the CSV, splitting words, and folding variants, which decides what counts as the same term,
@@ -141,13 +144,14 @@ chose for the CSV. Choosing that name is only tested.
   holds each term and heading to its measured width in any font, but not to its height.
 
 ## What's checked on each run
-Before it saves, a run checks that neither `--out` nor the CSV beside it is the file of reviews. If
-they came through a pipe, it checks that each is new, empty, or an earlier poster or table, or with
-`--csv` an earlier CSV of counts. It's proved that no file is changed unless that check has passed for
-that file, and the check itself is tested. It doesn't cover the shell's own redirections:
-`diffcloud r.csv > r.csv` empties the reviews before the program starts.
-
-A run also checks that neither is the list of terms, and that's proved and tested in the same way.
-It can't tell which file fed a list that came through a pipe.
+Before it saves, a run checks that neither `--out` nor the CSV beside it is the file of reviews or the
+list of terms. If the reviews came through a pipe, it checks that each is new, empty, or an earlier
+poster or table, or with `--csv` an earlier CSV of counts. It's proved that no file is saved until these
+checks have passed for it. The checks themselves are only tested, and they don't protect:
+- reviews that are saved again while the program runs
+- the original, if the program is given a copy of the reviews, or a large here-string (`<<<`)
+- a list that came through a pipe
+- a file that the shell redirects to: `diffcloud r.csv > r.csv` empties the reviews before the program
+  starts.
 
 100,000 reviews of 30 words take about 9 seconds and 1.1 GB of memory.
