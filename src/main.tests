@@ -1135,3 +1135,12 @@ test "whatever fails, each file is whole, and success means that both were saved
     expect read_file("may.svg") == poster and read_file("may.csv") == may_counts
   })
 }
+
+test "the original isn't replaced when the run is given a copy of the reviews" with scenarios {
+  with_may_reviews(() => {
+    for name in ["may.csv", "may-utf8.csv"] { write_file(name, may_reviews) }
+    result = run_command("may-utf8.csv --out may.svg --csv")
+    expect result.exit_code == 2 and result.stderr.contains("--out")
+    expect read_file("may.csv") == may_reviews and read_file("may.svg") is none
+  })
+}

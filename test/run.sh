@@ -38,6 +38,15 @@ gunzip < in.gz | "$PROGRAM" -o in.gz 2> err || code=$?
 test "$code" = 2
 gunzip < in.gz | cmp - kept.csv
 
+# Nor when they come by a here-string that's so large that bash puts it in a temporary file.
+{ cat in.csv; yes 'fans,Warm and funny.' | head -n 6000; } > may.csv
+cp may.csv may.kept
+code=0
+bash -c '"$PROGRAM" -o may.svg --csv <<< "$(cat may.csv)"' 2> err || code=$?
+test "$code" = 2
+test ! -e may.svg
+cmp may.csv may.kept
+
 # Nor is the list of terms, by any of its names.
 echo 'Warm | kind' > terms.txt
 ln -s terms.txt soft.svg
