@@ -1144,3 +1144,53 @@ test "the original isn't replaced when the run is given a copy of the reviews" w
     expect read_file("may.csv") == may_reviews and read_file("may.svg") is none
   })
 }
+
+// Each way to run that saves to a file named kept.csv.
+const ways_to_save = [
+  "-o kept.csv",
+  "-o kept.csv --table",
+  "-o kept.csv --table --csv",
+  "-o kept.svg --csv",
+]
+
+// The run never opens kept.csv as an input. It gets the list in a file, and the reviews in a file
+// or through a pipe.
+fn expect_kept(kept: [u8], reviews_text: Str, list: Str, options: Str = "") {
+  command = "{each("", "copy.csv")} {options} {each(ways_to_save)}"
+  with_tool(() => {
+    write_file("copy.csv", reviews_text)
+    write_file("kept.csv", kept)
+    result = run_with_list(command, list, reviews_text)
+    expect result.exit_code == 2 and result.stderr.contains("--out")
+    expect result.stderr.contains("remove the file or choose another name")
+    expect scenarios.read_file_bytes("kept.csv") == kept and read_file("kept.svg") is none
+  })
+}
+
+test "no run replaces a file that the program didn't write" (kept: Contents) with scenarios {
+  expect_kept(kept, few_reviews, "warm")
+}
+
+test "nor one of its own that the shop has added reviews or wordings to" with scenarios {
+  expect_kept(
+    "{each(few_reviews_table, may_counts)}{each(few_reviews, "warm | kind\n")}",
+    few_reviews,
+    "warm | kind",
+  )
+}
+
+test "nor one of its own that's read as the list" with scenarios {
+  output = each(few_reviews_table, "term,reviews,fans,critics,lean\nwarm,2,2,0,-0.334\n")
+  expect_kept(output, few_reviews, each(output, output.lines()[1]))
+}
+
+test "nor one of its own that's read as the reviews" with scenarios {
+  (output, options) = each(
+    (may_counts, "--group-column reviews --review-column term"),
+    (
+      "term  reviews  a;b  c  lean\nx; warm  1  1  0  0.000\ny; flat  1  1  0  0.000\n",
+      "--group-column 'term  reviews  a' --review-column 'b  c  lean'",
+    ),
+  )
+  expect_kept(output, output, "", "{options} --min-reviews 1")
+}
