@@ -1,8 +1,7 @@
 # Notes
 
 ## Open questions about the spec
-- Should `--csv` guard a cell that a spreadsheet would run as a formula or turn into a date, such as a
-  group named "=1+1" or "4-5"? It's written as it is, since the CSV has to hold just what the table does.
+None.
 
 ## Rules that must always hold
 1. A review counts once for a term, however often it repeats it.
@@ -11,8 +10,8 @@
 4. No term overlaps another, or runs off the poster.
 5. Every term is either drawn or listed as not fitting.
 6. A term that more reviews use is never drawn in smaller type.
-7. The reviews are never overwritten by the output, unless the shell redirects it there. Nor is the
-   file that `--terms` names. That goes for the CSV beside a poster too.
+7. The reviews and the list are never overwritten by the output, however they reached the run, unless
+   the shell redirects it there. That goes for the CSV beside a poster too.
 8. An occurrence that a negation reaches counts for the negated term, or for the line of the list that
    has that negation as a wording, and never for the plain term.
 9. A review counts once for a negated term, in however many ways it words it. A wording that
@@ -76,22 +75,23 @@
 - A term that would be smaller than 12 pixels is listed as not fitting. That isn't an error.
 - In a table, a term that's wider than 60 characters sticks out of its column.
 - If no term has enough reviews, no poster is written, and the exit code is 1.
-- `--out` replaces an existing file, all or nothing. If the reviews come through a pipe, it replaces
-  only an earlier poster or table, or an empty file, since any other may have fed the pipe. `--csv` adds
-  one more kind, below.
+- A run replaces only an empty file, an earlier poster or table, or with `--csv` an earlier CSV of
+  counts, and does so all or nothing. For any other file, at `--out` or beside it, it exits with 2 and
+  writes neither file. If it can't read the file to tell, the exit code is 3.
+- A table or a CSV with other rows added doesn't count as an earlier one. Nor does an output that can be
+  read as reviews of the run's two groups, or has a line that's a wording of the run's list (rule 7).
+- Devices and pipes are written to. So are `/dev/stdout` and `/dev/stderr` when the shell has sent them
+  to a file, though if the reviews are piped, that file has to be one that could be replaced.
 
 ### The CSV that `--csv` writes
 - It's UTF-8 with no byte order mark, and each row ends with a line feed. A cell is quoted only if it
   has a comma, a double quote, a line feed or a carriage return. A group's name is written as it is,
   even with a line break or another character that the table can't show.
+- A cell that a spreadsheet would run as a formula or turn into a date, such as "=1+1", stays as it is.
 - With `--table` and no terms, it has just its first row. With a poster and no terms, neither file is
   written.
 - A dot that begins the poster's name isn't an ending, so `.may` gets `.may.csv`. If `--out` is a link,
   the CSV is beside the link.
-- If the CSV beside a poster would replace the reviews or the list, as in `may.csv --out may.svg --csv`,
-  the run exits with 2 and writes neither file (rule 7). Any other file of that name is replaced.
-- If the reviews come through a pipe, the CSV replaces only what `--out` would. With `--csv`, that
-  includes an earlier CSV of counts, unless it can itself be read as reviews of the same two groups.
 - The poster is saved first, and the terms that didn't fit are listed. If the CSV then can't be written,
   or a link makes it the same file as the poster, the new poster stays and the exit code is 3.
 

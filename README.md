@@ -22,6 +22,10 @@ on standard error, and the first of them at the foot of the poster. A larger `--
 make room for more. `--help` has all the options. The exit code is 1 for a problem in the reviews, 2
 for a wrong option, a wrong list or an unreadable file, and 3 if the output can't be written.
 
+A run replaces only an empty file, an earlier poster or table, or with `--csv` an earlier CSV of
+counts. Any other file may be your reviews or your list, so the run exits with 2 and writes nothing.
+Remove the file, or choose another name.
+
 An `--ignore` that matches no term is reported on standard error, and the run goes on. Give the term
 as `--table` shows it: `--ignore "salt lantern"`, and not `--ignore "The Salt Lantern"`.
 
@@ -37,8 +41,8 @@ So `-o window/may.svg --csv` saves window/may.svg and window/may.csv, and the sa
 replaces both. It needs an `--out` that doesn't end in `.csv`.
 
 Name the poster differently from the reviews. `may.csv -o may.svg --csv` is refused, with nothing
-written, since the counts would replace the reviews. Any other may.csv is replaced, so keep a
-spreadsheet that you've edited under another name.
+written, since the counts would replace the reviews. A CSV of counts is still replaced if you've only
+changed its numbers or its order, so keep a spreadsheet that you've edited under another name.
 
 ## Correcting the terms
 `--terms FILE` names a list in UTF-8. Each line is one term, with `|` between the wordings that count
@@ -145,12 +149,10 @@ same thing count for the same terms. At present "feel-good story" and "feel good
 
 ## What's checked on each run
 Before it saves, a run checks that neither `--out` nor the CSV beside it is the file of reviews or the
-list of terms. If the reviews came through a pipe, it checks that each is new, empty, or an earlier
-poster or table, or with `--csv` an earlier CSV of counts. It's proved that no file is saved until these
-checks have passed for it. The checks themselves are only tested, and they don't protect:
-- reviews that are saved again while the program runs
-- the original, if the program is given a copy of the reviews, or a large here-string (`<<<`)
-- a list that came through a pipe
+list of terms. It also checks that each is new, empty, or an earlier poster or table, or with `--csv`
+an earlier CSV of counts. It's proved that no file is saved until these checks have passed for it. The
+checks themselves are only tested, and they don't protect:
+- a file that's put there between the check and the save, while the poster is laid out
 - a file that the shell redirects to: `diffcloud r.csv > r.csv` empties the reviews before the program
   starts.
 

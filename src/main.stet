@@ -1,14 +1,17 @@
 // The command. It does all the reading and writing, and the other modules only compute.
 import cli
 import csv
+import file_details
 import io
 import system
+import unicode
 import ./layout
 import ./poster
 import ./report
 import ./reviews
 import ./term_list { TermList }
 import ./terms
+import ./words
 
 // The program changes no file but by a save, and only once that file is known to be neither the
 // reviews nor the list of terms.
@@ -19,6 +22,10 @@ claim before io.save_or_print(saved, _) { is_the_list(path: saved) returned fals
 
 // What a message calls the CSV that's saved with a poster.
 const beside_name = "the .csv file beside --out"
+
+const stream_names: List<Text> = [
+  "/dev/stdout", "/dev/fd/1", "/proc/self/fd/1", "/dev/stderr", "/dev/fd/2", "/proc/self/fd/2",
+]
 
 type Positive = Int where it >= 1, "has to be at least 1"
 
@@ -117,40 +124,53 @@ fn parse_groups(input: Input, options: Options) -> reviews.Groups {
   }
 }
 
-// Whether the text is the CSV of an earlier run. That can be read as reviews too, by naming its
-// columns, so one that has reviews of both groups doesn't count.
-fn is_earlier_csv(text: Str, options: Options, groups: reviews.Groups) -> Bool {
-  if not report.is_term_csv(text) { return false }
+// What a run has read, and so mustn't lose.
+data Sources { reviews_file: io.Stat?, groups: read reviews.Groups, list: read TermList }
+
+// Whether the text is an earlier output that the run may replace. That can be given as the list, or
+// as the reviews by naming its columns, so one with a wording or with both groups doesn't count.
+fn is_replaceable(text: Str, options: Options, sources: Sources) -> Bool {
+  is_output = poster.is_poster(text)
+    or report.is_term_table(text)
+    or (options.csv and report.is_term_csv(text))
+  if not is_output { return false }
+  if words.lines(text).any(line => sources.list.wordings.has(unicode.trim(line))) { return false }
   both = reviews.Selection {
     ..options.selection(),
-    left: groups.left.name,
-    right: groups.right.name,
+    left: sources.groups.left.name,
+    right: sources.groups.right.name,
   }
 
   _ = reviews.parse(text, both) catch _ { return true }
   false
 }
 
-// Says why saving to this file could lose the reviews, or returns none if it's safe.
-fn overwrite_risk(path: Path?, options: Options, input: Input, groups: reviews.Groups) -> Text? {
+// A save adds to standard output or error, even if the shell has redirected that to a file.
+fn is_standard_stream(path: Path) -> Bool {
+  if stream_names.has(path.display()) { return true }
+  target = file_details.link_target(path) catch io.Error { reason: :invalid, .. } { return false }
+  stream_names.has(target.utf8_lossy())
+}
+
+// Says why saving to this file could lose the reviews or the list, or returns none if it's safe.
+fn overwrite_risk(path: Path?, options: Options, sources: Sources) -> Text? {
   out = try path
   existing = try io.stat(out)
-  if input.source is some(source) {
+  if sources.reviews_file is some(source) {
     if existing.is_same_file(source) { return "is the file of reviews" }
-    if source.kind == :file { return none }
+    if source.kind == :file and is_standard_stream(out) { return none }
   }
 
-  // A pipe doesn't say which file fed it, and may have unpacked or converted that file on the way.
+  // Any file may be the original of what was read, which a pipe or a copy may have converted.
   if existing.kind != :file { return none }
   text = io.read(out).utf8_lossy()
-  if text.is_empty() or poster.is_poster(text) or report.is_term_table(text) { return none }
-  if options.csv and is_earlier_csv(text, options, groups) { return none }
-  "isn't an earlier poster or table, and may be the file that was piped in"
+  if text.is_empty() or is_replaceable(text, options, sources) { return none }
+  "may hold your reviews or your list, so remove the file or choose another name"
 }
 
 // `name` is what the message calls the file.
-fn spare_reviews(name: Str, path: Path?, options: Options, input: Input, groups: reviews.Groups) {
-  risk = overwrite_risk(path, options, input, groups) catch e { fail Failure.write_failed("{e}") }
+fn spare_sources(name: Str, path: Path?, options: Options, sources: Sources) {
+  risk = overwrite_risk(path, options, sources) catch e { fail Failure.write_failed("{e}") }
   if risk is some(reason) { fail Failure.bad_option("{name} {reason}") }
 }
 
@@ -194,9 +214,10 @@ fn run(options: Options) {
   }
 
   used = terms.select(counted, options.min_reviews, options.ignore, list)
+  sources = Sources { reviews_file: input.source, groups, list }
   if options.table {
     text = if options.csv { report.term_csv(groups, used) } else { report.term_table(groups, used) }
-    spare_reviews("--out", out, options, input, groups)
+    spare_sources("--out", out, options, sources)
     return write(out, text)
   }
 
@@ -204,8 +225,8 @@ fn run(options: Options) {
     fail Failure.bad_reviews("there are no terms to draw with --min-reviews {options.min_reviews}")
   }
 
-  spare_reviews("--out", out, options, input, groups)
-  spare_reviews(beside_name, beside, options, input, groups)
+  spare_sources("--out", out, options, sources)
+  spare_sources(beside_name, beside, options, sources)
   page = poster.Page { width: options.width, height: options.height }
   cloud = layout.lay_out(used, page.cloud_area(), page.largest_size())
   write(out, poster.draw(cloud, groups, options.title, page))

@@ -526,11 +526,14 @@ test "the reviews aren't overwritten" with scenarios {
   })
 }
 
+const may_be_original =
+  "may hold your reviews or your list, so remove the file or choose another name"
+
 test "reviews that are piped in aren't overwritten, even if only some came through" with scenarios {
   piped = each(few_reviews, few_reviews.lines()[..5].join("\n"))
   with_tool(() => {
     expect run_command(each("-o in.csv", "-o in.csv --table"), input: piped)
-      == refusal(2, "--out isn't an earlier poster or table, and may be the file that was piped in")
+      == refusal(2, "--out {may_be_original}")
     expect read_file("in.csv") == few_reviews
   })
 }
@@ -583,23 +586,24 @@ test "piped reviews don't replace a file that's only like the program's output" 
   })
 }
 
-test "piped reviews may replace an earlier poster or table, or an empty file" with scenarios {
+test "any run may replace an earlier poster or table, or an empty file" with scenarios {
+  command = "{each("", "in.csv")} -o out.svg"
   with_tool(() => {
     poster = run_command("in.csv").stdout
     bare_table = run_command("in.csv --table --min-reviews 9").stdout
     for old_contents in [poster, few_reviews_table, bare_table, ""] {
       write_file("out.svg", old_contents)
-      expect run_command("-o out.svg", input: few_reviews).exit_code == 0
+      expect run_command(command, input: few_reviews).exit_code == 0
       expect read_file("out.svg") == poster
     }
   })
 }
 
-test "a file of other reviews is replaced, if the input is known to be elsewhere" with scenarios {
+test "a file of other reviews isn't replaced, even if the input is named" with scenarios {
   with_tool(() => {
     write_file("copy.csv", few_reviews)
-    expect run_command("in.csv --table -o copy.csv") == CommandResult {}
-    expect read_file("copy.csv") == few_reviews_table
+    expect run_command("in.csv --table -o copy.csv") == refusal(2, "--out {may_be_original}")
+    expect read_file("copy.csv") == few_reviews
   })
 }
 
@@ -1020,10 +1024,8 @@ test "the CSV doesn't overwrite the reviews or the list, and then no poster is s
     write_file("list.csv", "warm")
     expect run_command("reviews.csv -o {each("reviews.svg", "./reviews")} --csv")
       == refusal(2, "the .csv file beside --out is the file of reviews")
-    expect run_command("-o reviews.svg --csv", input: may_reviews) == refusal(
-      2,
-      "the .csv file beside --out isn't an earlier poster or table, and may be the file that was piped in",
-    )
+    expect run_command("-o reviews.svg --csv", input: may_reviews)
+      == refusal(2, "the .csv file beside --out {may_be_original}")
     expect run_command("reviews.csv --terms list.csv -o list.svg --csv")
       == refusal(2, "the .csv file beside --out is the list of terms")
     expect run_command("reviews.csv --table --csv -o reviews.csv")
@@ -1126,10 +1128,12 @@ test "--csv has the table's rows, and leaves the poster alone" (left: Reviews, r
 test "whatever fails, each file is whole, and success means that both were saved" with scenarios {
   with_may_reviews(() => {
     poster = run_command("reviews.csv").stdout
-    for name in ["may.svg", "may.csv"] { write_file(name, "old") }
+    expect run_command("-o may.svg --csv", input: few_reviews).exit_code == 0
+    (old_poster, old_counts) = (read_file("may.svg"), read_file("may.csv"))
     exit_code = simulate(() => run_command("reviews.csv -o may.svg --csv").exit_code)
-    expect read_file("may.svg") == poster or (exit_code != 0 and read_file("may.svg") == "old")
-    expect read_file("may.csv") == may_counts or (exit_code != 0 and read_file("may.csv") == "old")
+    expect read_file("may.svg") == poster or (exit_code != 0 and read_file("may.svg") == old_poster)
+    expect read_file("may.csv") == may_counts
+      or (exit_code != 0 and read_file("may.csv") == old_counts)
 
     expect run_command("reviews.csv -o may.svg --csv") == drew_may
     expect read_file("may.svg") == poster and read_file("may.csv") == may_counts

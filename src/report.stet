@@ -38,10 +38,16 @@ pub fn term_table(groups: Groups, terms: [Term]) -> Text {
   text
 }
 
-// Whether the text starts with the headings of a `term_table`.
+// Whether the text has the headings of a `term_table`, and then only terms with their numbers.
 pub fn is_term_table(text: Str) -> Bool {
-  headings = text.cut('\n').0.split(' ').filter(word => not word.is_empty())
-  headings is ["term", "reviews", _, _, _, ..] and headings.last() == "lean"
+  (first, rest) = text.cut('\n')
+  headings = first.split(' ').filter(word => not word.is_empty())
+  headings is ["term", "reviews", _, _, _, ..]
+    and headings.last() == "lean"
+    and (rest else "").lines().all(line => {
+      row = line.words().list()
+      row.size >= 5 and row.last_items(4).all(cell => cell.to_float() is not none)
+    })
 }
 
 // Has the same cells as `term_table`.

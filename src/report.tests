@@ -12,7 +12,7 @@ test "a row has its whole term, and not much more, however long the others are" 
   labels = sizes.map(size => "a".repeat(size))
   terms = labels.map(label => Term { key: label, label, left: 1, right: 2, lean: 125 })
   rows = term_table(groups, terms).lines()
-  expect rows.size == 1 + labels.size
+  expect rows.size == 1 + labels.size and is_term_table(term_table(groups, terms))
   for at, label in labels {
     expect rows[at + 1].words().list() == [label[..], "3", "1", "2", "0.125"]
     expect rows[at + 1].size <= label.size + 100

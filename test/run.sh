@@ -27,7 +27,7 @@ for arguments in '-o in.csv' '-o link.svg' '/dev/stdin -o in.csv'; do
   code=0
   cat in.csv | "$PROGRAM" $arguments 2> err || code=$?
   test "$code" = 2
-  grep -q 'may be the file that was piped in' err
+  grep -q 'remove the file or choose another name' err
   cmp in.csv kept.csv
 done
 
@@ -59,7 +59,11 @@ for out in terms.txt soft.svg hard.svg; do
   grep -qx 'Warm | kind' $out
 done
 
-# The list may come through a pipe, but a folder isn't one.
+# The list may come through a pipe, and its file isn't replaced then either. A folder isn't a list.
+code=0
+cat terms.txt | "$PROGRAM" in.csv --terms /dev/stdin --table -o terms.txt 2> err || code=$?
+test "$code" = 2
+grep -qx 'Warm | kind' terms.txt
 cat terms.txt | "$PROGRAM" in.csv --terms /dev/stdin --table 2> err | grep -q '^Warm '
 code=0
 "$PROGRAM" in.csv --terms . 2> err || code=$?
@@ -68,7 +72,16 @@ test "$code" = 2
 # An output that's a pipe isn't read, since that would wait forever.
 cat in.csv | "$PROGRAM" -o /dev/stdout | cmp - out
 
-echo old > poster.svg
+# A standard stream is added to, even if it's redirected to a file that couldn't be replaced.
+ln -s /dev/stdout stream.svg
+for name in /dev/stdout /dev/fd/1 /dev/stderr stream.svg; do
+  echo old > log
+  "$PROGRAM" in.csv --table -o $name >> log 2>&1
+  { echo old; "$PROGRAM" in.csv --table; } | cmp - log
+done
+"$PROGRAM" in.csv -o /dev/null
+
+"$PROGRAM" in.csv --table -o poster.svg
 "$PROGRAM" -o poster.svg < in.csv
 cmp out poster.svg
 
