@@ -1198,3 +1198,54 @@ test "nor one of its own that's read as the reviews" with scenarios {
   )
   expect_kept(output, output, "", "{options} --min-reviews 1")
 }
+
+test "a hyphen doesn't put the same words on opposite sides" with scenarios {
+  input = """
+    group,review
+    admirers,A feel-good story.
+    admirers,A feel-good story.
+    admirers,A feel-good story.
+    admirers,Laugh-out-loud funny.
+    admirers,Blink-and-you-miss-it.
+    admirers,Blink-and-you-miss-it.
+    doubters,A feel good story.
+    doubters,A feel good story.
+    doubters,Laugh out loud funny.
+    doubters,Laugh out loud funny.
+    doubters,Laugh out loud funny.
+    doubters,Blink and you miss it.
+    """
+
+  stdout = """
+    term                   reviews  admirers  doubters    lean
+    feel-good story              5         3         2  -0.112
+    laugh out loud funny         4         1         3   0.250
+    blink-and-you-miss-it        3         2         1  -0.143
+
+    """
+
+  with_tool(() => {
+    expect run_command("--table", input: input) == CommandResult { stdout }
+  })
+}
+
+test "spaced words help to make a phrase just as the hyphenated word does" with scenarios {
+  input = [
+    "group,review\nadmirers,A slow-burn romance.\n",
+    "admirers,A slow burn romance.\n".repeat(2),
+    "doubters,Slow.\n".repeat(20),
+    "doubters,Not a slow burn.\n".repeat(2),
+  ].join("")
+
+  stdout = """
+    term               reviews  admirers  doubters    lean
+    slow                    20         0        20   0.546
+    slow burn romance        3         3         0  -0.569
+    not a slow burn          2         0         2   0.108
+
+    """
+
+  with_tool(() => {
+    expect run_command("--table", input: input) == CommandResult { stdout }
+  })
+}

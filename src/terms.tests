@@ -62,6 +62,17 @@ test "of two phrases that overlap, the longer wins, and then the more used" {
     == "plot twist 2:1, dark 0:1, dark-plot 1:0"
 }
 
+test "spaced words are in a longer phrase just as the hyphenated word is" {
+  expect counted(List.filled(4, "A feel-good story."), List.filled(4, "A feel good story."))
+    == "feel good story 4:4"
+}
+
+test "a set of spaced words is used by the reviews that hyphenate it and those that don't" {
+  admirers: List<Text> = ["Feel-good", "Feel good", "Feel good", "Feel good story"]
+  expect counted(admirers, ["Good-story", "Good-story"])
+    == "feel good 4:0, good-story 0:2, story 1:0"
+}
+
 test "a low rating isn't a vote for five stars" {
   expect counted(["5-star", "5 stars"], ["2.5 stars", "1/5 stars", "A 1.5-star"])
     == "5-star 2:0, stars 0:2, 1.5-star 0:1"
