@@ -312,3 +312,76 @@ test "reordering the list's lines changes no term" (seed: u64) {
     expect count(drafts, shuffled) == count(drafts, list)
   }
 }
+
+// A review of one clause. Each word is its parts, so one of several tokens is hyphenated.
+type Typed = List<List<Token>>
+
+// Ratings, and negations inside a hyphenated word, are exceptions that terms.tests has.
+fn draw_typed(seed: u64) -> List<Typed> {
+  var rng = random.new(seed)
+  tokens = Token.all.filter(token => token is not :out | :comma)
+  saying = List.filled_by(9, _ => tokens[rng.below(tokens.size)])
+  List.filled_by(2 + rng.below(10), _ => {
+    var review = Typed()
+    hyphens_in_eight = [0, 0, 1, 7][rng.below(4)]
+    for token in saying[rng.below(saying.size)..].first_items(1 + rng.below(saying.size)) {
+      may_join = token != :never and review.last() is some(word) and word != [Token.never]
+      if may_join and rng.below(8) < hyphens_in_eight {
+        review[review.size - 1].push(token)
+      } else {
+        review.push([token])
+      }
+    }
+
+    review
+  })
+}
+
+fn parts(run: [List<Token>]) -> List<Token> { run.flat_map(word => word) }
+
+fn has_term(run: [List<Token>]) -> Bool { run.any(word => word.size > 1 or word[0].is_term) }
+
+fn has_words(review: Typed, set: [Token]) -> Bool {
+  for start in 0..review.size {
+    for last in start..review.size {
+      if parts(review[start..=last]) == set and has_term(review[start..=last]) { return true }
+    }
+  }
+
+  false
+}
+
+// Hyphenates the best set of words that some review does, and then does the same on each side.
+fn with_all_hyphens(review: Typed, from: Int, to: Int, reviews: [Typed]) -> Typed {
+  var best: (Int, Int)? = none, most = (1, 0)
+  for start in from..to {
+    is_negated_past = review[start] == [Token.too]
+      and is_negated(review[..start].map(word => if word.size == 1 { word[0] } else { :slow }))
+    for end in start + 2..=to {
+      set = parts(review[start..end])
+      if is_negated_past or not has_term(review[start..end]) { continue }
+      if not reviews.any(other => other.has(set)) { continue }
+      strength = (set.size, reviews.count(other => has_words(other, set)))
+      if strength > most { (best, most) = (some((start, end)), strength) }
+    }
+  }
+
+  (start, end) = best else return copy review[from..to]
+  var found = with_all_hyphens(review, from, start, reviews)
+  found.push(parts(review[start..end]))
+  found + with_all_hyphens(review, end, to, reviews)
+}
+
+fn typed_counts(reviews: [Typed]) -> Map<Text, (Size, Size)> {
+  texts = reviews.map(review => review.map(word => spelled(word).replace(" ", "-")).join(" "))
+  counted = terms.count(texts[..texts.size / 2], texts[texts.size / 2..])
+  Map.of(counted, term => (term.key, (term.left, term.right)))
+}
+
+test "the counts are as if every review had typed the hyphens that any does" (seed: u64) {
+  for offset in 0..8 {
+    reviews = draw_typed(seed +% u64(offset))
+    hyphenated = reviews.map(review => with_all_hyphens(review, 0, review.size, reviews))
+    expect typed_counts(reviews) == typed_counts(hyphenated)
+  }
+}
