@@ -1,7 +1,8 @@
 # Notes
 
 ## Open questions about the spec
-None.
+- Should "never before seen" count for "never-before-seen"? Its negation reaches no term, but it's kept
+  apart, as "never ending" is, by rule 9. "Not to be missed" does count for "not-to-be-missed".
 
 ## Rules that must always hold
 1. A review counts once for a term, however often it repeats it.
@@ -26,6 +27,8 @@ None.
 15. The CSV has just the terms, order and numbers that `--table` alone prints for the same reviews and
     options.
 16. The poster is the same with `--csv` as without.
+17. Swapping a hyphen for a space changes no count, while some review still has the hyphen. The
+    exceptions are those below, for overlaps, negations, small words, ratings and listed wordings.
 
 ## Other rules that a user would notice
 - The shop puts each review in a group. The program doesn't guess who is an admirer.
@@ -46,13 +49,20 @@ None.
 - Filler words, negations, numbers and single ASCII letters aren't terms by themselves.
 - A number is one word, even with a point, a comma, a slash or a fraction, as in "2.5", "1/5" or "4½".
 - A detected phrase has two to four words, and doesn't cross punctuation or a line break. The reviews
-  that use it, less one, have to be at least a third of the average for its words. Words that a review
-  hyphenated are a phrase too, except where that would take a negation from a term that it reaches, or
-  where all of them are small words: "one-off" is a term, but "one off" doesn't count for it.
+  that use it, less one, have to be at least a third of the average for its words.
+- Once any review hyphenates some words, however many, those words or their variants with spaces count
+  as that one word: alone, in a longer phrase, and toward making that a phrase. They don't where that
+  would take a negation from a term that it reaches, or where all of them are small words: "one-off" is
+  a term, but "one off" doesn't count for it.
+- Of two such sets of spaced words that overlap, the one with more words wins, then the one that more
+  reviews use, with hyphens or without, and then the earlier. A word that's typed with hyphens is never
+  split.
+- If such a set has a negation that reaches "well", "nothing" or a number from "one" to "ten", it's in
+  no longer phrase there, since that word may begin the negation's term.
 - A number straight after "out of", with no punctuation or line break between, neither begins a phrase
   nor adds to a phrase's reviews. It may be in figures, or a word from "one" to "ten". The words after
   it count as usual. A hyphenated word, such as "5-star", "4-5" or "out-of", is outside this rule.
-- Of two phrases that overlap, the longer wins, then the more used, and then the earlier.
+- Of two detected phrases that overlap, the longer wins, then the more used, and then the earlier.
 - The negations are "not", "no", "never", "cannot", "neither", "nor", "hardly" and any word that ends
   in "n't". Each joins one term, and never crosses punctuation or a line break.
 - These whole words, in any case of letters, are read, counted and shown with their apostrophe, in
@@ -104,8 +114,9 @@ None.
 - Between two of its words, a review may have the wording's own punctuation, all of it, or none. Spaces
   and the punctuation at a wording's ends make no difference. No wording crosses a line break.
 - A wording of several words, hyphenated or not, is kept whole wherever it matches, and beats a
-  detected phrase. Of two that overlap, the one with more words wins, and then the earlier in the
-  review. The parts of a hyphenated word count as words there. Phrases are detected as without the list.
+  detected phrase, or spaced words that a review hyphenates. Of two that overlap, the one with more
+  words wins, and then the earlier in the review. The parts of a hyphenated word count as words there.
+  Phrases are detected as without the list.
 - A wording of one word takes nothing out of a phrase.
 - A hyphenated wording has the limits of a hyphenated word: "one-off" doesn't match "one off", and
   "never-ending" doesn't match "never ending". "Not-funny" is the wording "not funny".

@@ -68,6 +68,8 @@ for it. This one, examples/terms.txt, is for the sample:
 ## How to read the poster
 - **Terms** are words and phrases. "Bored" and "boring" are one term, "slow burn" isn't also counted
   as "slow", and "not funny" isn't counted as "funny". By default, a term needs two reviews.
+- **Hyphens.** Once any review has "feel-good", "feel good" counts as that word, even in a longer phrase.
+  But "never-ending" is apart from "never ending", and NOTES.md has a few more exceptions.
 - **Negations.** "Not funny", "hardly funny" and "didn't find it funny" are one term, for `--ignore`
   too, shown in the wording that the most reviews use. But a negation joins only one term, and reaches
   it only past a few small words, which NOTES.md lists. So "I don't think it's good" still counts for
@@ -89,8 +91,7 @@ the runs that finish, and don't rule out a crash.
 
 A review is cut into *pieces*, each a phrase or a single word. Which words are variants, small words or
 negations, and which make a phrase, is only tested. So it isn't proved that two reviews which say the
-same thing count for the same terms. At present "feel-good story" and "feel good story" may not
-(REVIEWS.md).
+same thing count for the same terms.
 
 - **Counts.** Each word is in exactly one piece, and only a whole piece is counted. A review counts once
   for a term, however many of its pieces are that term. Every piece that isn't all small words is a
@@ -132,6 +133,8 @@ same thing count for the same terms. At present "feel-good story" and "feel good
 - That a negation reads the same with no apostrophe. The tests draw reviews with each word on the list.
 - Which runs of words are phrases, and so where a negated term ends, and that a number after "out of"
   doesn't help to make one. The tests compare those with a plain model.
+- That spaced words count as their hyphenated word does, and which of two such sets wins. The tests draw
+  reviews with hyphens anywhere, and compare them with the same reviews fully hyphenated.
 - Reading and refusing a list, where its wordings match, which of two wins, what a negated one counts
   for, and which are reported. The tests compare those with the same model on drawn lists, and check
   that shuffling the lines changes nothing. test/large.py tries a list of 750 lines.

@@ -1,33 +1,31 @@
 // Detects the words that belong together, and cuts a review into phrases and single words.
-import ./english
+import ./english { Role }
+import ./hyphens { Compounds }
 import ./tally { Tally }
 import ./words { Word }
 
 part proofs/phrases
 
-const max_phrase_words = 4
+const max_phrase_units = 4
 
-// How all the reviews use words and runs of words, by their keys.
-pub type Usage { tally: Tally, hyphenated: Set<Text> }
+// How all the reviews use units and runs of them, by their keys.
+pub type Usage { tally: Tally, compounds: Compounds }
 
 pub fn Usage.of(reviews: [List<Word>]) -> Usage {
-  var tally = Tally(), hyphenated = Set<Text>()
+  compounds = Compounds.of(reviews)
+  var tally = Tally()
   for review in reviews {
+    units = units_of(review, [], compounds.matches(review))
     var used = List<Text>()
-    for word in review {
-      if word.role == :content { used.push(word.key) }
-      if word.role != :mark and word.spelling.has('-') { hyphenated.add(word.key) }
+    for unit in units {
+      if unit.role == :content { used.push(key_in(review, unit.span)) }
     }
 
-    for span in runs(review) {
-      run = review[span.start..span.end]
-      if has_phrase_shape(run) { used.push(joined_keys(run)) }
-    }
-
+    for run in runs(review, units) { used.push(key_in(review, run.span)) }
     tally.add_review(used)
   }
 
-  Usage { tally, hyphenated }
+  Usage { tally, compounds }
 }
 
 // The words of a review from `start`, up to but not including `end`.
@@ -85,48 +83,85 @@ pub fn keys_of_negations(text: Str) -> List<Text> {
 
 fn joined_keys(run: [Word]) -> Text { run.map(word => word.key).join(" ") }
 
+fn key_in(review: [Word], span: Span) -> Text { joined_keys(review[span.start..span.end]) }
+
 pub fn has_content(run: [Word]) -> Bool { run.any(word => word.role == :content) }
 
 // A number straight after "out of", as in "two out of five stars", isn't the rating that was given.
-fn is_top_of_scale(review: [Word], at: Int) -> Bool {
+pub fn is_top_of_scale(review: [Word], at: Int) -> Bool {
   at >= 2
     and review[at - 2].spelling == "out"
     and review[at - 1].spelling == "of"
     and review[at].is_number()
 }
 
-// Returns every run of words that's the right length for a phrase, starts where one may, and
-// crosses no mark.
-fn runs(review: [Word]) -> List<Span> {
-  claim every span in result { 0 <= span.start and span.end <= review.size }
-  claim every span in result { not is_top_of_scale(review, span.start) }
+// What counts as one word when phrases are detected. A compound does, even if it's typed with
+// spaces.
+data Unit { span: Span, role: Role }
 
-  var spans = List<Span>()
-  for start in 0..review.size {
-    if review[start].role == :mark or is_top_of_scale(review, start) { continue }
-    for end in start + 2..=min(start + max_phrase_words, review.size) {
-      if review[end - 1].role == :mark { break }
-      if has_content(review[start..end]) { spans.push(Span { start, end }) }
+// `wordings` and `compounds` have the strongest first, and a wording beats a compound.
+fn units_of(review: [Word], wordings: [Span], compounds: [Span]) -> List<Unit> {
+  proved require every span in wordings { 0 <= span.start and span.end <= review.size }
+  proved require every span in compounds { 0 <= span.start and span.end <= review.size }
+  claim every unit in result { 0 <= unit.span.start and unit.span.end <= review.size }
+
+  // No phrase is known yet, so any word that can open one may start the term of a negation.
+  joined = wordings + compounds
+  var terms = copy joined
+  for at, word in review {
+    if word.role == :opener { terms.push(Span { start: at, end: at + 1 }) }
+  }
+
+  ends = ends_of_winners(sparing_negations(review, joined, terms), review.size)
+  var units = List<Unit>(), start = 0
+  while start < review.size {
+    end = ends[start]
+    role = if end == start + 1 { review[start].role } else { Role.content }
+    units.push(Unit { span: Span { start, end }, role })
+    start = end
+  }
+
+  units
+}
+
+// Some neighboring units, and the words that they cover.
+data Run { units: [Unit], span: Span }
+
+// Returns every run that has the shape of a phrase, and starts where one may.
+fn runs(review: [Word], units: [Unit]) -> List<Run> {
+  proved require every unit in units { 0 <= unit.span.start and unit.span.end <= review.size }
+  claim every run in result { 0 <= run.span.start and run.span.end <= review.size }
+  claim every run in result { not is_top_of_scale(review, run.span.start) }
+
+  var found = List<Run>()
+  for first, unit in units {
+    if is_top_of_scale(review, unit.span.start) { continue }
+    for last in first + 1..min(first + max_phrase_units, units.size) {
+      if not has_phrase_shape(units[first..=last]) { continue }
+      span = Span { start: unit.span.start, end: units[last].span.end }
+      found.push(Run { units: units[first..=last], span })
     }
   }
 
-  spans
+  found
 }
 
-fn has_phrase_shape(run: [Word]) -> Bool {
+fn has_phrase_shape(run: [Unit]) -> Bool {
   run[0].role is :content | :opener
     and run[run.size - 1].role is :content | :closer
-    and run[1..run.size - 1].all(word => word.role is :content | :link)
+    and run[1..run.size - 1].all(unit => unit.role is :content | :link)
+    and run.any(unit => unit.role == :content)
 }
 
-// A run is a phrase if somebody hyphenated it, or if it accounts for a third of the reviews that
-// use its words, on average. Its first review is left out, since any run has that one.
-fn Usage.is_phrase(self, run: [Word]) -> Bool {
-  key = joined_keys(run)
-  if @hyphenated.has(key) { return true }
-  if not has_phrase_shape(run) { return false }
-  word_counts = run.filter(word => word.role == :content).map(word => @tally.count(word.key))
-  3 * (@tally.count(key) - 1) * word_counts.size >= word_counts.sum()
+// A run is a phrase if it accounts for a third of the reviews that use its units, on average. Its
+// first review is left out, since any run has that one.
+fn Usage.is_phrase(self, review: [Word], run: Run) -> Bool {
+  repeats = @tally.count(key_in(review, run.span)) - 1
+  if repeats <= 0 { return false }
+  counts = run.units
+    .filter(unit => unit.role == :content)
+    .map(unit => @tally.count(key_in(review, unit.span)))
+  3 * repeats * counts.size >= counts.sum()
 }
 
 spec fn holds_content(review: [Word], start: Int, end: Int) -> Bool {
@@ -259,12 +294,15 @@ fn Usage.phrase_ends(self, review: [Word], listed: [Span]) -> List<Int> {
     if is_unopposed(review, listed, wording) { is_piece(result, wording) }
   }
 
-  detected = runs(review)
-    .filter(span => @is_phrase(review[span.start..span.end]))
-    .sorted_by(
-      span => (span.start - span.end, -@tally.count(joined_keys(review[span.start..span.end])))
-    )
   wordings = listed.filter(span => not is_top_of_scale(review, span.start))
+  compounds = @compounds.matches(review)
+  units = units_of(review, wordings, compounds)
+  phrases = runs(review, units)
+    .filter(run => @is_phrase(review, run))
+    .sorted_by(run => (-run.units.size, -@tally.count(key_in(review, run.span))))
+
+  // A phrase is made of whole units, and a compound that's in no phrase stands alone.
+  detected = phrases.map(run => run.span) + compounds
   candidates = wordings + detected
   var found = sparing_negations(review, wordings, candidates)
   spec kept = found

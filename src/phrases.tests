@@ -316,11 +316,13 @@ test "reordering the list's lines changes no term" (seed: u64) {
 // A review of one clause. Each word is its parts, so one of several tokens is hyphenated.
 type Typed = List<List<Token>>
 
-// Ratings, and negations inside a hyphenated word, are exceptions that terms.tests has.
+// Ratings, and negations inside a hyphenated word, are exceptions that terms.tests has. A review
+// has one negation at most, so that `typed_counts` can add up the counts of negated terms.
 fn draw_typed(seed: u64) -> List<Typed> {
   var rng = random.new(seed)
-  tokens = Token.all.filter(token => token is not :out | :comma)
-  saying = List.filled_by(9, _ => tokens[rng.below(tokens.size)])
+  tokens = Token.all.filter(token => token is not :never | :out | :comma)
+  var saying = List.filled_by(9, _ => tokens[rng.below(tokens.size)])
+  if rng.below(2) == 0 { saying[rng.below(saying.size)] = :never }
   List.filled_by(2 + rng.below(10), _ => {
     var review = Typed()
     hyphens_in_eight = [0, 0, 1, 7][rng.below(4)]
@@ -355,11 +357,9 @@ fn has_words(review: Typed, set: [Token]) -> Bool {
 fn with_all_hyphens(review: Typed, from: Int, to: Int, reviews: [Typed]) -> Typed {
   var best: (Int, Int)? = none, most = (1, 0)
   for start in from..to {
-    is_negated_past = review[start] == [Token.too]
-      and is_negated(review[..start].map(word => if word.size == 1 { word[0] } else { :slow }))
     for end in start + 2..=to {
       set = parts(review[start..end])
-      if is_negated_past or not has_term(review[start..end]) { continue }
+      if not has_term(review[start..end]) { continue }
       if not reviews.any(other => other.has(set)) { continue }
       strength = (set.size, reviews.count(other => has_words(other, set)))
       if strength > most { (best, most) = (some((start, end)), strength) }
@@ -372,10 +372,19 @@ fn with_all_hyphens(review: Typed, from: Int, to: Int, reviews: [Typed]) -> Type
   found + with_all_hyphens(review, end, to, reviews)
 }
 
+// "Never too-slow" is rightly apart from "never too slow", so their counts are added up here.
 fn typed_counts(reviews: [Typed]) -> Map<Text, (Size, Size)> {
   texts = reviews.map(review => review.map(word => spelled(word).replace(" ", "-")).join(" "))
-  counted = terms.count(texts[..texts.size / 2], texts[texts.size / 2..])
-  Map.of(counted, term => (term.key, (term.left, term.right)))
+  var counts = Map<Text, (Size, Size)>()
+  for term in terms.count(texts[..texts.size / 2], texts[texts.size / 2..]) {
+    var key = term.key
+    while key.starts_with("not too ") { key = key.replace("not too ", "not ") }
+    edit count = counts.get_or_insert(key, (0, 0))
+    count.0 += term.left
+    count.1 += term.right
+  }
+
+  counts
 }
 
 test "the counts are as if every review had typed the hyphens that any does" (seed: u64) {

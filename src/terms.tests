@@ -73,6 +73,53 @@ test "a set of spaced words is used by the reviews that hyphenate it and those t
     == "feel good 4:0, good-story 0:2, story 1:0"
 }
 
+test "a compound may have any length, and be partly hyphenated or in another variant" {
+  typed = each("Blinks and you missed it", "Blink-and you miss-it")
+  terms = count(["Blink-and-you-miss-it cameo"], ["{typed} cameos"])
+  expect terms.map(term => (term.left, term.right)) == [(1, 1)]
+}
+
+test "of two compounds that overlap, the longer wins, and then the earlier of two equals" {
+  expect counted(["Dark-plot", "Dark-plot", "Plot-of-joy"], ["Dark plot of joy"])
+    == "dark-plot 2:0, plot of joy 1:1, dark 0:1"
+  expect counted(["Dark-plot", "Plot-twist"], ["Dark plot twist"])
+    == "dark plot 1:1, plot-twist 1:0, twist 0:1"
+}
+
+test "a detected phrase doesn't split a compound, however it's typed" {
+  compound = each("slow-burn", "slow burn")
+  expect counted(["Slow-burn", "Burn love story", "Burn love story"], ["{compound} love story"])
+    == "burn love story 2:0, {compound} 1:1, love story 0:1"
+}
+
+test "small words alone aren't a compound, even in a longer phrase" {
+  expect counted(["One-off story", "One-off story"], ["One off story"])
+    == "one-off story 2:0, story 0:1"
+}
+
+test "a compound whose first word a negation passes stays whole, even in a longer phrase" {
+  expect counted(["My-cup-of-green-tea"], ["Not my cup of green tea"])
+    == "my-cup-of-green-tea 1:0, not my cup of green tea 0:1"
+  expect counted(["Feel-good story", "Feel-good story"], ["Not a feel good story"])
+    == "feel-good story 2:0, not a feel good story 0:1"
+}
+
+test "it still wins an overlap there" {
+  expect counted(["Too-dark-plot", "Plot-twist"], ["Never too dark plot twist"])
+    == "never too dark plot 0:1, plot-twist 1:0, too-dark-plot 1:0, twist 0:1"
+}
+
+test "a compound may have a negation that reaches no term, even in a longer phrase" {
+  expect counted(["Blue forget-me-not"], ["Blue forget me not"]) == "blue forget me not 1:1"
+}
+
+test "a compound takes no negation from a detected phrase that starts inside it" {
+  expect counted(
+    ["Slow-but-not-well", "Well written", "Well written"],
+    ["Slow but not well written"],
+  ) == "well written 2:0, not well written 0:1, slow 0:1, slow-but-not-well 1:0"
+}
+
 test "a low rating isn't a vote for five stars" {
   expect counted(["5-star", "5 stars"], ["2.5 stars", "1/5 stars", "A 1.5-star"])
     == "5-star 2:0, stars 0:2, 1.5-star 0:1"
@@ -513,6 +560,11 @@ test "it beats a detected phrase, and the words left over count as usual" {
   expect listed("slow burn", [review, review], [review]) == "love story 2:1, slow burn 2:1"
   expect listed("burn love", ["Slow burn love story"], ["Slow burn love story"])
     == "burn love 1:1, slow 1:1, story 1:1"
+}
+
+test "it beats a compound that's typed with spaces, and another may have the words left over" {
+  expect listed("so dark", ["Dark-plot", "Dark-plot", "Plot-twist"], ["So dark plot twist"])
+    == "dark-plot 2:0, plot twist 1:1, so dark 0:1"
 }
 
 test "its words still help to make a detected phrase elsewhere" {
