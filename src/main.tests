@@ -1249,3 +1249,25 @@ test "spaced words help to make a phrase just as the hyphenated word does" with 
     expect run_command("--table", input: input) == CommandResult { stdout }
   })
 }
+
+test "the type shrinks until the most used term is drawn, even if rare ones aren't" with scenarios {
+  rare = """
+    warm witty wise tender vivid bleak tense eerie grim sharp brisk dense lush spare sly bold calm
+    dark deep dull fresh grand harsh keen lean loud mild neat odd plain proud quick quiet rare raw
+    rich rough sad short smart soft stark stern sweet taut thin tidy tough vague vast
+    """
+
+  input = [
+    "group,review\n",
+    "admirers,Beautifully written historical masterpiece.\n".repeat(60),
+    "admirers,Beautifully written historical masterpiece. Funny.\n".repeat(30),
+    "doubters,{rare.words().list().join(". ")}.\n".repeat(2),
+  ].join("")
+
+  with_tool(() => {
+    result = run_command("", input: input)
+    expect result.exit_code == 0 and result.stderr.starts_with("Drew 2 of 52 terms.")
+    expect result.stdout.contains(">beautifully written historical masterpiece</text>")
+    expect result.stdout.contains(">funny</text>")
+  })
+}
