@@ -71,6 +71,10 @@ pub fn Cloud.unplaced(self) -> List<Term> {
   @placements.filter(placement => placement.spot is none).map(placement => placement.term)
 }
 
+fn Cloud.shows_first(self) -> Bool {
+  @placements.first() is some(first) and first.spot is not none
+}
+
 spec fn is_sound(cloud: Cloud, terms: [Term], area: Area) -> Bool {
   cloud.placements.size == terms.size
     and (every i, placement in cloud.placements {
@@ -153,6 +157,14 @@ pub fn lay_out(terms: [Term], area: Area, largest_size: Size) -> Cloud {
   claim min(largest_size, smallest_top_size) <= result.scale.top_size <= largest_size
 
   claim draws_first_term(result, area)
+
+  // The most used term is drawn if any size of type that's allowed would draw it.
+  claim every top_size in smallest_top_size..=largest_size {
+    if lay_out_at(TypeScale { top_reviews: terms[0].reviews(), top_size }, terms, area)
+        .shows_first() {
+      result.shows_first()
+    }
+  }
 
   var scale = TypeScale { top_reviews: terms[0].reviews(), top_size: largest_size }
   var best = lay_out_at(scale, terms, area)

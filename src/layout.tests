@@ -1,4 +1,8 @@
+import random
+
 const page = Area { half_width: 600, half_height: 300, max_drift: 40 }
+
+const usual_sizes: List<Size> = [100, 93, 87, 81, 75, 70, 65, 60, 56, 52, 48, 45, 42, 39, 36, 33]
 
 fn on_page(terms: [Term]) -> Cloud { lay_out(terms, page, 100) }
 
@@ -39,7 +43,7 @@ test "if no size fits every term, the one that shows the most reviews is chosen"
   even = List.filled_by(30, n => term("word{n}", 60 - n, 0))
   rare = List.filled_by(each(0, 10, 200), n => term("w", 5, 200 + 4 * n))
   terms = even + rare
-  shown = [100, 93, 87, 81, 75, 70, 65, 60, 56, 52, 48, 45, 42, 39, 36, 33].map(top_size => {
+  shown = usual_sizes.map(top_size => {
     cloud = lay_out_at(TypeScale { top_reviews: 60, top_size }, terms, page)
     cloud.placements.filter(each_term => each_term.spot is not none).sum(drawn => drawn.term.right)
   })
@@ -75,4 +79,32 @@ test "a term that's drawn is legible, true to scale and near its lean" (
     expect (F64(placement.size) - F64(cloud.scale.top_size) * share.sqrt()).abs() < 1.001
     expect (spot.x - cloud.axis.x(placement.term.lean)).abs() <= 40
   }
+}
+
+// The first term is so long that it fits at only some sizes. The others stretch the axis, and drop
+// out as the type shrinks.
+fn draw_terms(seed: u64) -> List<Term> {
+  var rng = random.new(seed)
+  first = term("n".repeat(12 + rng.below(40)), 100, -rng.below(1001))
+  rare = List.filled_by(rng.below(40), _ => term("word", 2 + rng.below(12), rng.below(1001)))
+  [first] + rare.sorted_by(other => -other.right)
+}
+
+fn expect_best_size(terms: [Term]) {
+  at_size = List.filled_by(69, smaller => {
+    lay_out_at(TypeScale { top_reviews: 100, top_size: 100 - smaller }, terms, page)
+  })
+
+  steps = at_size.filter(cloud => usual_sizes.has(cloud.scale.top_size))
+  choices = [steps, at_size]
+      .map(clouds => clouds.filter(cloud => cloud.placements[0].spot is not none))
+      .first_where(clouds => not clouds.is_empty())
+    else steps
+  expect on_page(terms) == choices.min_by(cloud => cloud.unplaced().sum(left_out => left_out.right))
+}
+
+test "of the sizes that draw the most used term, the one that shows the most is chosen" (
+  seed: u64,
+) {
+  for offset in 0..4 { expect_best_size(draw_terms(seed +% u64(offset))) }
 }
