@@ -29,6 +29,7 @@
 16. The poster is the same with `--csv` as without.
 17. Swapping a hyphen for a space changes no count, while some review still has the hyphen. The
     exceptions are those below, for overlaps, negations, small words, ratings and listed wordings.
+18. The table's first term is drawn whenever some size of type, from 32 pixels up, would draw it.
 
 ## Other rules that a user would notice
 - The shop puts each review in a group. The program doesn't guess who is an admirer.
@@ -81,7 +82,9 @@
   another `--ignore` drops it too. The warning changes neither the output nor the exit code.
 - The type shrinks until every term fits, but the most used term stays at 32 pixels or more, even if
   smaller type would show more terms. If no size fits them all, it takes the one that shows the most,
-  weighted by reviews.
+  weighted by reviews, of those that draw the table's first term, or of all if none does.
+- It shrinks by a sixteenth at a time. Only if none of those sizes draws the first term does it try
+  every other size, down to 32 pixels.
 - A term that would be smaller than 12 pixels is listed as not fitting. That isn't an error.
 - In a table, a term that's wider than 60 characters sticks out of its column.
 - If no term has enough reviews, no poster is written, and the exit code is 1.

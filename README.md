@@ -78,7 +78,8 @@ for it. This one, examples/terms.txt, is for the sample:
   "wasn't" and "didn't". "Cant" and "wont" are always read so, even where the rare noun was meant.
 - **Ratings.** A number straight after "out of" never begins a term, so "two out of five stars" counts
   for plain "stars", and so does "five out of five stars". Ratings are understood no further than this.
-- **Size.** A letter's area is in proportion to the number of reviews that use the term.
+- **Size.** A letter's area is in proportion to the number of reviews that use the term. The type
+  shrinks, as far as 32 pixels, until the most used term is drawn, even if rare terms then don't fit.
 - **Position** compares the shares of each group's reviews that use the term. To temper small counts,
   both shares are first raised by the weight of one review from each group. So with groups of equal
   size, 2 reviews against 0 stand at 2×, and 18 against 0 at 10×. The table's `lean` is the
@@ -120,8 +121,9 @@ same thing count for the same terms.
   margins, below the space for the headings and above the axis.
 - **What's left out.** Every term gets a place, or is among those that didn't fit. A term is left out
   only if its type would be under 12 pixels, if the terms before it leave no room above or below its
-  place on the axis, or if it's over half as wide as the cloud. The most used term is always drawn,
-  unless it's about that wide, or about as tall as the cloud.
+  place on the axis, or if it's over half as wide as the cloud. The most used term is drawn if any size
+  of type, from 32 pixels to the page's largest, would draw it. A size does, unless the term is then
+  about that wide, or about as tall as the cloud.
 - **Files.** A run saves no file but `--out` and, for a poster with `--csv`, one file for the counts.
   That file's name is only tested.
 

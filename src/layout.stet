@@ -143,8 +143,20 @@ spec fn draws_first_term(cloud: Cloud, area: Area) -> Bool {
   }
 }
 
+// What `lay_out` keeps true of its best cloud so far.
+spec fn may_be_chosen(cloud: Cloud, terms: [Term], area: Area, largest_size: Int) -> Bool {
+  is_sound(cloud, terms, area)
+    and keeps_order_of_sizes(cloud.placements)
+    and shows_what_fits(cloud, area)
+    and has_fair_axis(cloud, area)
+    and draws_first_term(cloud, area)
+    and terms.size > 0
+    and cloud.scale.top_reviews == terms[0].left + terms[0].right
+    and min(largest_size, smallest_top_size) <= cloud.scale.top_size <= largest_size
+}
+
 // Tries smaller and smaller type until every term fits. If that never happens, it returns the cloud
-// that shows the most.
+// that shows the most, of those that show the first term if any does.
 pub fn lay_out(terms: [Term], area: Area, largest_size: Size) -> Cloud {
   require terms.first() is some(top) and top.reviews() > 0
   proved require is_most_used_first(terms)
@@ -160,31 +172,58 @@ pub fn lay_out(terms: [Term], area: Area, largest_size: Size) -> Cloud {
 
   // The most used term is drawn if any size of type that's allowed would draw it.
   claim every top_size in smallest_top_size..=largest_size {
-    if lay_out_at(TypeScale { top_reviews: terms[0].reviews(), top_size }, terms, area)
-        .shows_first() {
+    if lay_out_at(
+      TypeScale { top_reviews: terms[0].reviews(), top_size },
+      terms,
+      area,
+    ) returns other and other.shows_first() {
       result.shows_first()
     }
   }
 
-  var scale = TypeScale { top_reviews: terms[0].reviews(), top_size: largest_size }
+  top_reviews = terms[0].reviews()
+  var scale = TypeScale { top_reviews, top_size: largest_size }
   var best = lay_out_at(scale, terms, area)
   while best.placements.any(placement => placement.spot is none) {
-    invariant is_sound(best, terms, area) and keeps_order_of_sizes(best.placements)
-    invariant shows_what_fits(best, area)
-      and has_fair_axis(best, area)
-      and draws_first_term(best, area)
-    invariant scale.top_reviews == terms[0].reviews() and scale.top_size <= largest_size
-    invariant best.scale.top_reviews == scale.top_reviews
-    invariant min(largest_size, smallest_top_size) <= best.scale.top_size <= largest_size
+    invariant may_be_chosen(best, terms, area, largest_size)
+    invariant scale.top_reviews == top_reviews and scale.top_size <= largest_size
 
     scale.top_size = scale.top_size * 15 / 16
     if scale.top_size < smallest_top_size { break }
     cloud = lay_out_at(scale, terms, area)
-    if reviews_shown(cloud) > reviews_shown(best) { best = cloud }
+    if merit(cloud) > merit(best) { best = cloud }
+  }
+
+  if best.shows_first() { return best }
+
+  // Those steps may have missed every size that draws it. Smaller type doesn't always help, since
+  // the axis grows as rare terms drop out.
+  for top_size in reverse smallest_top_size..largest_size + 1 {
+    invariant may_be_chosen(best, terms, area, largest_size)
+    invariant best.shows_first() or every tried in top_size..=largest_size {
+      if lay_out_at(TypeScale { top_reviews, top_size: tried }, terms, area) returns cloud {
+        not cloud.shows_first()
+      }
+    }
+
+    scale = TypeScale { top_reviews, top_size }
+    if not may_show_first(scale, terms, area) { continue }
+    cloud = lay_out_at(scale, terms, area)
+    if cloud.shows_first() and merit(cloud) > merit(best) { best = cloud }
   }
 
   best
 }
+
+// Whether the first term can be moved inside the area. This is much quicker than packing them all.
+fn may_show_first(scale: TypeScale, terms: [Term], area: Area) -> Bool {
+  sized = with_sizes(terms, scale)
+  first = sized.first() else return false
+  shape = shape_of(first, fit_axis(legible_of(sized), area))
+  max(shape.x.abs() - area.max_drift, 0) + shape.half_width <= area.half_width
+}
+
+fn merit(cloud: Cloud) -> (Bool, Int) { (cloud.shows_first(), reviews_shown(cloud)) }
 
 fn reviews_shown(cloud: Cloud) -> Int {
   cloud.placements.sum(placement => if placement.spot is none {
@@ -203,8 +242,9 @@ fn lay_out_at(scale: TypeScale, terms: [Term], area: Area) -> Cloud {
   claim shows_what_fits(result, area)
   claim has_fair_axis(result, area)
   claim draws_first_term(result, area)
+  claim if result.shows_first() { may_show_first(scale, terms, area) }
 
-  sized = terms.map(term => with_size(term, scale))
+  sized = with_sizes(terms, scale)
   prove every i, placement in sized {
     placement.term == terms[i]
       and is_true_to_scale(placement.size, placement.term.left + placement.term.right, scale)
@@ -218,7 +258,7 @@ fn lay_out_at(scale: TypeScale, terms: [Term], area: Area) -> Cloud {
     more_reviews_are_never_smaller(a, b, scale)
   }
 
-  legible = sized[..sized.find_where(placement => placement.size < smallest_size) else sized.size]
+  legible = legible_of(sized)
 
   // The sizes only go down, so every legible term is given to the packer.
   prove every i, placement in sized { (placement.size >= smallest_size) == (i < legible.size) }
@@ -235,6 +275,14 @@ fn lay_out_at(scale: TypeScale, terms: [Term], area: Area) -> Cloud {
   }
 
   Cloud { scale, axis, placements }
+}
+
+fn with_sizes(terms: [Term], scale: TypeScale) -> List<Placement> {
+  terms.map(term => with_size(term, scale))
+}
+
+fn legible_of(sized: [Placement]) -> [Placement] {
+  sized[..sized.find_where(placement => placement.size < smallest_size) else sized.size]
 }
 
 fn with_size(term: Term, scale: TypeScale) -> Placement {
