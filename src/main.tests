@@ -1271,3 +1271,30 @@ test "the type shrinks until the most used term is drawn, even if rare ones aren
     expect result.stdout.contains(">funny</text>")
   })
 }
+
+test "a file of semicolons is read, though its reviews have lines with commas" with scenarios {
+  input = """
+    group;review
+    admirers;Warm, and funny.
+    doubters;"Slow, and too long.
+    Flat characters, too.
+    Sorry, not for me."
+
+    """
+
+  stdout = """
+    term        reviews  admirers  doubters    lean
+    characters        1         0         1   0.200
+    flat              1         0         1   0.200
+    funny             1         1         0  -0.200
+    long              1         0         1   0.200
+    slow              1         0         1   0.200
+    sorry             1         0         1   0.200
+    warm              1         1         0  -0.200
+
+    """
+
+  with_tool(() => {
+    expect run_command("--table --min-reviews 1", input: input) == CommandResult { stdout }
+  })
+}
