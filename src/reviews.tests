@@ -41,3 +41,45 @@ test "input that doesn't give two groups is refused" {
   expect parse(two_groups, Selection { left: "foes" }) fails Problem.no_reviews_in("foes")
   expect parse(two_groups, Selection { left: "fans", right: "Fans" }) fails Problem.same_group
 }
+
+table Separator | text: Str {
+  comma         | ","
+  semicolon     | ";"
+  tab           | "\t"
+  bar           | "|"
+}
+
+// A review's lines all have the same separator in them, as lines of prose have commas.
+data Prose { separator: Separator, lines: Lines, has_quotes: Bool }
+type Lines = Int where 1 <= it <= 12
+
+fn Prose.text(self) -> Text {
+  line = "Warm{@separator.text} {if @has_quotes { `"funny"` } else { "funny" }}"
+  List.filled(@lines, line).join("\n")
+}
+
+fn row(cells: [Text], separator: Separator) -> Text {
+  written = cells.map(cell => {
+    needs_quotes = [separator.text, "\n", "\""].any(special => cell.contains(special))
+    if needs_quotes { "\"{cell.replace("\"", "\"\"")}\"" } else { cell }
+  })
+
+  "{written.join(separator.text)}\n"
+}
+
+test "a file reads back as it was written, whatever its reviews hold" (reviews: [Prose]) {
+  (separator, in_all) = (each(Separator.all), each(Separator.all))
+  said = ["Dull{in_all.text} slow"]
+    + reviews.map(prose => Prose { ..prose, separator: in_all }.text())
+    + reviews.map(prose => prose.text())
+  other_column: List<Text> = each([], ["name{in_all.text} town"])
+  var text = row(["Who", "Text"] + other_column, separator)
+  for review in said { text.add(row(["fans", review] + other_column, separator)) }
+  text.add(row(["critics", "Flat"] + other_column, separator))
+
+  expect parse(text, Selection { group_column: "who", review_column: "text" }) == Groups {
+    left: Group { name: "critics", reviews: ["Flat"] },
+    right: Group { name: "fans", reviews: said },
+    skipped: 0,
+  }
+}
