@@ -35,8 +35,10 @@
 - The shop puts each review in a group. The program doesn't guess who is an admirer.
 - A term's side goes by its middle, so a wide term that barely leans may lie across the center line.
 - Any words are counted, but the variants, the filler words and the negations are English.
-- Cells may be separated by commas, semicolons, tabs or bars. Columns and groups are matched whatever
-  their case. If two columns' names differ only in case, the first is read.
+- Cells may be separated by commas, semicolons, tabs or bars. If just one of those gives the first row
+  both of the wanted columns, it's the separator. Otherwise that's guessed from the first 20 rows.
+- Columns and groups are matched whatever their case. If two columns' names differ only in case, the
+  first is read.
 - The groups take their sides in alphabetical order, with accented letters after z, unless `--left` or
   `--right` says otherwise.
 - A row with a blank review is skipped, and doesn't add to its group's size. A review with no group

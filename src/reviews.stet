@@ -40,7 +40,7 @@ pub fn Problem.message(self) -> Text {
 }
 
 pub fn parse(text: Str, selection: Selection) -> Groups {
-  var reader = csv.named_reader(text, csv.guess_separator(text))
+  var reader = csv.named_reader(text, separator_of(text, selection))
   group_at = column(reader.names, selection.group_column)
   review_at = column(reader.names, selection.review_column)
   both_are_named = selection.left is not none and selection.right is not none
@@ -63,9 +63,30 @@ pub fn parse(text: Str, selection: Selection) -> Groups {
   }
 }
 
+const separators: List<csv.Separator> = [',', ';', '\t', '|']
+
+// A guess goes by the reviews too, which may hold any separator, so it's only a last resort.
+fn separator_of(text: Str, selection: Selection) -> csv.Separator {
+  [only] = separators.filter(separator => has_columns(text, separator, selection))
+    else return csv.guess_separator(text)
+  only
+}
+
+// Whether this separator gives the first row both of the wanted columns.
+fn has_columns(text: Str, separator: csv.Separator, selection: Selection) -> Bool {
+  var reader = csv.reader(text, separator)
+  has_row = reader.next() catch _ { return false }
+  has_row
+    and find_column(reader.row, selection.group_column) is not none
+    and find_column(reader.row, selection.review_column) is not none
+}
+
 fn column(names: [Text], wanted: Str) -> Int {
+  find_column(names, wanted) else fail Problem.no_column(wanted)
+}
+
+fn find_column(names: [Text], wanted: Str) -> Int? {
   names.find_where(name => unicode.name_key(name) == unicode.name_key(wanted))
-    else fail Problem.no_column(wanted)
 }
 
 // Returns the keys of the left group and the right one.

@@ -83,3 +83,15 @@ test "a file reads back as it was written, whatever its reviews hold" (reviews: 
     skipped: 0,
   }
 }
+
+test "a first row that settles the separator is found past a byte order mark and blank lines" {
+  text =
+    "\u{feff}\n\"group\";\"review\"\nfans;Warm, wise\ncritics;\"Slow, long\nFlat, too\nNo, no\""
+  expect parse(text, Selection {}).right == Group { name: "fans", reviews: ["Warm, wise"] }
+}
+
+test "if no separator gives both columns, or several do, the rows decide" {
+  expect parse("group;text\nfans;Warm\n", Selection {}) fails Problem.no_column("review")
+  text = "group;review;,group,review\nfans;Warm;\ncritics;Dull;\n"
+  expect parse(text, Selection {}).right == Group { name: "fans", reviews: ["Warm"] }
+}
