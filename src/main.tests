@@ -1298,3 +1298,50 @@ test "a file of semicolons is read, though its reviews have lines with commas" w
     expect run_command("--table --min-reviews 1", input: input) == CommandResult { stdout }
   })
 }
+
+test "a possessive that ends in an apostrophe matches a wording" with scenarios {
+  input = """
+    group,review
+    admirers,James' prose.
+    admirers,James's prose.
+    admirers,The sisters' secret.
+    doubters,The sister's secret.
+    doubters,"James, prose."
+    """
+
+  stdout = """
+    term                 reviews  admirers  doubters    lean
+    James's prose              2         2         0  -0.286
+    The Sisters' Secret        2         1         1   0.067
+    james                      1         0         1   0.231
+    prose                      1         0         1   0.231
+
+    """
+
+  with_tool(() => {
+    expect run_with_list("--table --min-reviews 1", "James's prose\nThe Sisters' Secret\n", input)
+      == CommandResult { stdout }
+  })
+}
+
+test "its apostrophe is shown inside a term, but not at the end" with scenarios {
+  input = """
+    group,review
+    admirers,The sisters' secret.
+    admirers,The sisters' secret.
+    admirers,James' was warm.
+    doubters,The sister's secret.
+    doubters,James' was flat.
+    """
+
+  stdout = """
+    term             reviews  admirers  doubters    lean
+    sisters' secret        3         2         1  -0.059
+    james                  2         1         1   0.067
+
+    """
+
+  with_tool(() => {
+    expect run_command("--table", input: input) == CommandResult { stdout }
+  })
+}
