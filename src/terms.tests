@@ -679,3 +679,67 @@ test "a wording isn't used where its words count for something else" {
 test "unused wordings are in the list's order, without exact repeats" {
   expect unused("Zest | apt | Zest | zests\nbold", ".") == ["Zest", "apt", "zests", "bold"]
 }
+
+// Each of these ends in s, and a star in a setting is where one goes.
+table Owner  | text: Str {
+  name       | "James"
+  plural     | "sisters"
+  capitals   | "BOSS"
+  hyphenated | "page-turners"
+  accented   | "clichés"
+}
+
+table Ending | text: Str {
+  full       | "'s "
+  short      | "' "
+  curly      | "’ "
+  spaced     | "' \t\u{a0}"
+}
+
+table Setting | text: Str {
+  alone       | "*prose"
+  negated     | "not the *prose"
+  inside      | "dark *prose style"
+  before_five | "*5 stars"
+  before_was  | "*was warm"
+  twice       | "**prose"
+}
+
+data Possessive { setting: Setting, ending: Ending }
+
+fn Possessive.text(self, owner: Owner) -> Text {
+  @setting.text.replace("*", "{owner.text}{@ending.text}")
+}
+
+type Possessives = List<Possessive> where not it.is_empty()
+
+// The first of the left group's is also ignored, and the first of the right's is also a wording.
+fn possessive_counts(
+  owner: Owner,
+  left: Possessives,
+  right: Possessives,
+  has_list: Bool,
+) -> Set<(Size, Size, Text)> {
+  list = term_list.parse(
+    if has_list { "Zest | {right[0].text(owner)}" } else { "" }
+  ) catch problem {
+    panic("{problem.message()}")
+  }
+
+  terms = count(left.map(it => it.text(owner)), right.map(it => it.text(owner)), list)
+  Set.of(select(terms, 1, [left[0].text(owner)], list).map(it => (it.left, it.right, it.key)))
+}
+
+fn in_full(typed: Possessives) -> Possessives {
+  typed.map(it => Possessive { ..it, ending: :full })
+}
+
+test "a possessive counts the same without its last s, in a review, a wording or --ignore" (
+  owner: Owner,
+  left: Possessives,
+  right: Possessives,
+) {
+  has_list = each(false, true)
+  expect possessive_counts(owner, left, right, has_list)
+    == possessive_counts(owner, in_full(left), in_full(right), has_list)
+}
