@@ -47,6 +47,9 @@
   -ly, -er and irregular verbs aren't. Folding goes by spelling, with no dictionary, so it misses a few
   ("menus", "wolves", "freed"), and joins a few that differ ("past" and "paste", "Mary" and "Marie").
 - A curly quote, a prime, ´ or ` is read as an apostrophe.
+- An apostrophe straight after a word's final s, and followed by spaces and another word on the same
+  line, is a possessive and not punctuation, in reviews, wordings and `--ignore`. It's shown inside a
+  term, as in "sisters' secret", but not at its end.
 - A term that isn't listed is shown in lower case, in the spelling that the most reviews use. A tie
   goes to the shorter.
 - Filler words, negations, numbers and single ASCII letters aren't terms by themselves.

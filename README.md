@@ -76,6 +76,9 @@ for it. This one, examples/terms.txt, is for the sample:
   "good", and "not funny or moving" for "moving". **Look over the `--table` before you print.**
 - **Missing apostrophes.** "Wasnt", "didnt" and the others that NOTES.md lists are read and shown as
   "wasn't" and "didn't". "Cant" and "wont" are always read so, even where the rare noun was meant.
+- **Possessives.** "James' prose" is the same as "James's prose". A closing single quote after an s is
+  read the same way, and not as punctuation, so `the 'twists' disappointed` may count for a phrase that's
+  shown as "twists' disappointed".
 - **Ratings.** A number straight after "out of" never begins a term, so "two out of five stars" counts
   for plain "stars", and so does "five out of five stars". Ratings are understood no further than this.
 - **Size.** A letter's area is in proportion to the number of reviews that use the term. The type

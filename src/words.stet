@@ -8,6 +8,7 @@ pub type Word {
   pub readonly spelling: Text,  // In lower case, as it would be shown.
   pub readonly key: Text,       // The same for all of its variants. A mark has none.
   pub readonly role: Role,
+  is_possessive: Bool = false,  // An apostrophe joins it to the next word, as in "sisters' secret".
 }
   claim if english.may_be_passed(@spelling) { @role is not :content | :negation }
   claim if @is_number() { @role is :opener | :filler }
@@ -26,8 +27,9 @@ pub fn split(review: Str) -> List<Word> {
     end = word_end(chars, at)
     if end > at {
       if not marks.is_empty() { found.push(mark_of(replace(edit marks, ""))) }
-      found.push(word_of(chars[at..end]))
-      at = end
+      is_possessive = is_possessive_at(chars, end)
+      found.push(word_of(chars[at..end], is_possessive))
+      at = if is_possessive { end + 1 } else { end }
     } else {
       if is_mark(chars[at]) and not found.is_empty() { marks.push_char(chars[at]) }
       at += 1
@@ -41,7 +43,15 @@ pub fn without_marks(run: [Word]) -> List<Word> { run.filter(word => word.role !
 
 // Returns the words as they're shown, with a space between them and no marks.
 pub fn spelled(run: [Word]) -> Text {
-  run.filter_map(word => if word.role == :mark { none } else { some(word.spelling[..]) }).join(" ")
+  var text = "", gap: Str = ""
+  for word in run {
+    if word.role == :mark { continue }
+    text.add(gap)
+    text.add(word.spelling)
+    gap = if word.is_possessive { "' " } else { " " }
+  }
+
+  text
 }
 
 // Splits a text at every kind of line break.
@@ -98,6 +108,14 @@ fn continues_word(chars: [Char], at: Int) -> Bool {
   is_letter_or_digit(chars[at]) or unicode.category(chars[at]) is :nonspacing_mark | :spacing_mark
 }
 
+// Whether the word that ends here has a final s, and then an apostrophe, spaces and another word.
+fn is_possessive_at(chars: [Char], end: Int) -> Bool {
+  ['s', '\'', ..] = chars[end - 1..] else return false
+  rest = chars[end + 1..]
+  next = rest.find_where(c => is_line_break(c) or not c.is_space()) else return false
+  next > 0 and is_letter_or_digit(rest[next])
+}
+
 fn has_letter(spelling: Str) -> Bool { spelling.chars.any(c => unicode.is_letter(c)) }
 fn is_letter_or_digit(c: Char) -> Bool { unicode.is_letter(c) or is_digit(c) }
 fn is_digit(c: Char) -> Bool { unicode.is_digit(c) or is_fraction(c) }
@@ -109,12 +127,12 @@ fn is_mark(c: Char) -> Bool { is_line_break(c) or not c.is_space() }
 // Text that's pasted from a word processor or an old spreadsheet has other breaks than a line feed.
 fn is_line_break(c: Char) -> Bool { c is '\n'..='\r' | '\u{85}' | '\u{2028}' | '\u{2029}' }
 
-fn word_of(chars: [Char]) -> Word {
+fn word_of(chars: [Char], is_possessive: Bool) -> Word {
   var typed = ""
   for c in chars { typed.push_char(c) }
   spelling = english.with_apostrophe(typed)
   role = if has_letter(spelling) { english.role(spelling) } else { Role.filler }
-  Word { spelling, key: variants.key(spelling), role }
+  Word { spelling, key: variants.key(spelling), role, is_possessive }
 }
 
 fn mark_of(take spelling: Text) -> Word { Word { spelling, key: "", role: :mark } }

@@ -7,13 +7,21 @@ expect shown("") == ""
 expect shown("?! … 🙂") == ""
 expect shown("WARM,  funny\tand wise.\nRead it\nnow") == "warm | funny and wise | read it | now"
 expect shown("A page-turner--I couldn’t stop - ever") == "a page-turner | i couldn't stop | ever"
-expect shown("'The sisters' house'") == "the sisters | house"
+expect shown("'The sisters' house'") == "the sisters house"
 expect shown("Cliche\u{301} ﬁnale, beau\u{ad}tiful") == "cliché finale | beautiful"
 
 expect shown("3.5/5, ４½ or 1,000. Book 2.Dull,3. 4.")
   == "3.5/5 | 4½ or 1,000 | book 2 | dull | 3 | 4"
 
 expect shown("Отличная книга! अच्छी किताब") == "отличная книга | अच्छी किताब"
+
+test "an apostrophe after a final s is a possessive only before spaces and another word" {
+  expect spelled(split("The SISTERS’ \t1990s' house, James'")) == "the sisters' 1990s' house james"
+  expect spelled(split("James' prose")[..1]) == "james"
+  expect shown("James{each("'\n", "' \n ", "', ", "' (", " ' ", "'' ", "'-", "\" ")}prose")
+    == "james | prose"
+  expect shown("Marit' prose") == "marit | prose"
+}
 
 test "a number isn't a term by itself" {
   expect split("300 pages").map(word => word.role) == [Role.filler, Role.content]
