@@ -63,8 +63,8 @@
 - Of two such sets of spaced words that overlap, the one with more words wins, then the one that more
   reviews use, with hyphens or without, and then the earlier. A word that's typed with hyphens is never
   split.
-- If such a set has a negation that reaches "well", "nothing" or a number from "one" to "ten", it's in
-  no longer phrase there, since that word may begin the negation's term.
+- Where such a set has a negation that reaches "too", "well", "nothing" or a number from "one" to "ten",
+  it can only count alone, since that word may begin the negation's term.
 - A number straight after "out of", with no punctuation or line break between, neither begins a phrase
   nor adds to a phrase's reviews. It may be in figures, or a word from "one" to "ten". The words after
   it count as usual. A hyphenated word, such as "5-star", "4-5" or "out-of", is outside this rule.

@@ -68,8 +68,8 @@ for it. This one, examples/terms.txt, is for the sample:
 ## How to read the poster
 - **Terms** are words and phrases. "Bored" and "boring" are one term, "slow burn" isn't also counted
   as "slow", and "not funny" isn't counted as "funny". By default, a term needs two reviews.
-- **Hyphens.** Once any review has "feel-good", "feel good" counts as that word, even in a longer phrase.
-  But "never-ending" is apart from "never ending", and NOTES.md has a few more exceptions.
+- **Hyphens.** Once any review has "feel-good", "feel good" counts as that word, even in a longer
+  phrase. But "never-ending" is apart from "never ending", and NOTES.md has a few more exceptions.
 - **Negations.** "Not funny", "hardly funny" and "didn't find it funny" are one term, for `--ignore`
   too, shown in the wording that the most reviews use. But a negation joins only one term, and reaches
   it only past a few small words, which NOTES.md lists. So "I don't think it's good" still counts for
@@ -77,8 +77,8 @@ for it. This one, examples/terms.txt, is for the sample:
 - **Missing apostrophes.** "Wasnt", "didnt" and the others that NOTES.md lists are read and shown as
   "wasn't" and "didn't". "Cant" and "wont" are always read so, even where the rare noun was meant.
 - **Possessives.** "James' prose" is the same as "James's prose". A closing single quote after an s is
-  read the same way, and not as punctuation, so `the 'twists' disappointed` may count for a phrase that's
-  shown as "twists' disappointed".
+  read the same way, and not as punctuation, so `the 'twists' disappointed` may count for a phrase
+  that's shown as "twists' disappointed".
 - **Ratings.** A number straight after "out of" never begins a term, so "two out of five stars" counts
   for plain "stars", and so does "five out of five stars". Ratings are understood no further than this.
 - **Size.** A letter's area is in proportion to the number of reviews that use the term. The type

@@ -172,12 +172,8 @@ pub fn lay_out(terms: [Term], area: Area, largest_size: Size) -> Cloud {
 
   // The most used term is drawn if any size of type that's allowed would draw it.
   claim every top_size in smallest_top_size..=largest_size {
-    if lay_out_at(
-      TypeScale { top_reviews: terms[0].reviews(), top_size },
-      terms,
-      area,
-    ) returns other and other.shows_first() {
-      result.shows_first()
+    if lay_out_at(TypeScale { ..result.scale, top_size }, terms, area) returns other {
+      result.shows_first() or not other.shows_first()
     }
   }
 
