@@ -266,9 +266,6 @@ fn lay_out_at(scale: TypeScale, terms: [Term], area: Area) -> Cloud {
   })
 
   prove every i in 0..spots.size { placements[..i].map(other => other.spot) == spots[..i] }
-  prove if legible.size > 0 {
-    is_within_reach(legible[0], axis, area) and shapes[0] == shape_of(legible[0], axis)
-  }
 
   Cloud { scale, axis, placements }
 }

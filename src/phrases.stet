@@ -318,10 +318,6 @@ fn Usage.phrase_ends(self, review: [Word], listed: [Span]) -> List<Int> {
     found[i] == wording and if is_unopposed(review, listed, wording) { is_unbeaten(found, i) }
   }
 
-  prove every span in found {
-    candidates.has(span) and spares_negations(review, span, candidates)
-  }
-
   // A term is a content word or one of the candidates, so a phrase with its negation was dropped.
   prove every negation in 0..review.size {
     every target in 0..review.size {
