@@ -1,9 +1,5 @@
 # Notes
 
-## Open questions about the spec
-- Should "never before seen" count for "never-before-seen"? Its negation reaches no term, but it's kept
-  apart, as "never ending" is, by rule 9. "Not to be missed" does count for "not-to-be-missed".
-
 ## Rules that must always hold
 1. A review counts once for a term, however often it repeats it.
 2. A word that's absorbed into a phrase isn't counted again for that occurrence.
@@ -81,6 +77,8 @@
   So "never-ending" is apart from "never ending", "not feel-good" from "didn't feel good", and "not
   too-long" from "not too long". Only "not-funny", with "not" right before the term, is folded with
   "not funny".
+- "Never before seen" is apart from "never-before-seen", though its negation reaches no term. "Not to be
+  missed" does count for "not-to-be-missed".
 - `--ignore` drops a term and its variants, but not the longer phrases that have it.
 - Each `--ignore` that matches no term gets one line on standard error, in the order given, even if it
   repeats another or has no words. A term is still a match if it's too rare for `--min-reviews`, or if
