@@ -1345,3 +1345,172 @@ test "its apostrophe is shown inside a term, but not at the end" with scenarios 
     expect run_command("--table", input: input) == CommandResult { stdout }
   })
 }
+
+test "a file of tabs is read by its named columns and groups" with scenarios {
+  input = [
+    "Stars\tText",
+    "5\tThe children. Cried. Warm.",
+    "5\tA child. Cries.",
+    "3\tWarm. Flat.",
+    "1\t",
+    "1\tFlat clichés.",
+    "1\tA cliche. Warm.",
+    "1\tFlat. Clichés.",
+  ].join("\n")
+
+  stdout = """
+    term     reviews  5  1    lean
+    clichés        3  0  3   0.375
+    child          2  2  0  -0.375
+    cried          2  2  0  -0.375
+    flat           2  0  2   0.286
+    warm           2  1  1  -0.067
+
+    """
+
+  stderr = "Skipped 2 rows: blank, or in neither group.\n"
+  options = "--table --group-column stars --review-column text --left 5 --right 1"
+  with_tool(() => {
+    expect run_command(options, input: input) == CommandResult { stdout, stderr }
+  })
+}
+
+test "an --out that's the list is reported before anything about the reviews" with scenarios {
+  (options, name) =
+    each(("-o list.csv", "--out"), ("-o list.svg --csv", "the .csv file beside --out"))
+  with_tool(() => {
+    write_file("list.csv", "warm | kind\n")
+    write_file("no-groups.csv", "name,review\nAnn,Warm.\n")
+    expect run_command(
+      "{each("no-groups.csv", "missing.csv", "in.csv")} --terms list.csv {options}"
+    ) == refusal(2, "{name} is the list of terms")
+  })
+}
+
+test "a fault in the list or the reviews is reported before a file that can't be replaced"
+    with scenarios {
+  with_tool(() => {
+    write_file("notes.txt", "Order more copies.\n")
+    expect run_with_list("-o terms.txt", "|")
+      == refusal(2, "the list of terms, line 1: a wording is empty")
+    expect run_command("notes.txt -o notes.txt")
+      == refusal(1, "the first row has no column named \"group\"")
+    expect run_command("in.csv --min-reviews 4 -o {each("notes.txt", "in.csv")}")
+      == refusal(1, "there are no terms to draw with --min-reviews 4")
+    expect read_file("notes.txt") == "Order more copies.\n"
+  })
+}
+
+test "a refused --out is reported after the warnings, and before the CSV beside it" with scenarios {
+  with_tool(() => {
+    write_file("in.txt", "Order more copies.\n")
+    refused = refusal(2, "--out {may_be_original}")
+    expect run_command("in.csv -o in.txt --csv --ignore sea")
+      == CommandResult { ..refused, stderr: warning("sea") + refused.stderr }
+  })
+}
+
+test "an earlier table isn't replaced once the shop has added a note to it" with scenarios {
+  expect_kept("{few_reviews_table}Order more copies.\n", few_reviews, "")
+}
+
+test "of two sets of spaced words that overlap, the longer wins, and then the more used"
+    with scenarios {
+  input = """
+    group,review
+    admirers,Feel-good.
+    admirers,Feel good.
+    admirers,Feel good.
+    admirers,Dark-plot.
+    doubters,Good-story.
+    doubters,A feel good story.
+    doubters,Plot-of-joy.
+    doubters,Dark plot of joy.
+    """
+
+  stdout = """
+    term         reviews  admirers  doubters    lean
+    feel good          4         3         1  -0.250
+    plot of joy        2         0         2   0.334
+    dark               1         0         1   0.200
+    dark-plot          1         1         0  -0.200
+    good-story         1         0         1   0.200
+    story              1         0         1   0.200
+
+    """
+
+  with_tool(() => {
+    expect run_command("--table --min-reviews 1", input: input) == CommandResult { stdout }
+  })
+}
+
+test "\"not to be missed\" counts for its hyphenated word, but \"never before seen\" doesn't"
+    with scenarios {
+  input = """
+    group,review
+    admirers,Never-before-seen.
+    admirers,Not-to-be-missed.
+    admirers,Forget-me-not.
+    doubters,Never before seen.
+    doubters,Not to be missed.
+    doubters,Forget me not funny.
+    """
+
+  stdout = """
+    term               reviews  admirers  doubters    lean
+    not to be missed         2         1         1   0.000
+    forget                   1         0         1   0.200
+    forget-me-not            1         1         0  -0.200
+    never before seen        1         0         1   0.200
+    never-before-seen        1         1         0  -0.200
+    not funny                1         0         1   0.200
+
+    """
+
+  with_tool(() => {
+    expect run_command("--table --min-reviews 1", input: input) == CommandResult { stdout }
+  })
+}
+
+test "a negated term is apart from a listed one, and from words that only begin like \"not\""
+    with scenarios {
+  input = """
+    group,review
+    admirers,Notting Hill.
+    admirers,Notting Hill. Not too long.
+    admirers,Witty. Not long.
+    doubters,Not a hill.
+    doubters,Not-funny. Too long.
+    doubters,Hardly witty. Not funny.
+    """
+
+  stdout = """
+    term          reviews  admirers  doubters    lean
+    not funny           2         0         2   0.334
+    notting hill        2         2         0  -0.334
+    Funny               1         1         0  -0.200
+    not a hill          1         0         1   0.200
+    not long            1         1         0  -0.200
+    not too long        1         1         0  -0.200
+    too long            1         0         1   0.200
+
+    """
+
+  with_tool(() => {
+    expect run_with_list("--table --min-reviews 1", "Funny | witty\ntoo long\n", input)
+      == CommandResult { stdout }
+  })
+}
+
+test "a poster is still saved if its most used term is too wide at every size" with scenarios {
+  long = "ha".repeat(100)
+  input =
+    "group,review\n{"admirers,{long}. Warm.\n".repeat(2)}doubters,{long}. Flat.\ndoubters,Flat.\n"
+  with_tool(() => {
+    result = run_command("-o poster.svg", input: input)
+    expect result.exit_code == 0 and result.stderr.starts_with("Drew 2 of 3 terms.")
+    expect read_file("poster.svg") is some(saved)
+      and saved.contains(">warm</text>")
+      and saved.contains(">flat</text>")
+  })
+}
