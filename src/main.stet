@@ -1,31 +1,32 @@
-// The command. It does all the reading and writing, and the other modules only compute.
+// The command. It reads the input and saves the output. sources.stet looks at a file before it's
+// replaced, and the other modules only compute.
 import cli
 import csv
-import file_details
 import io
 import system
-import unicode
 import ./layout
 import ./poster
 import ./report
-import ./reviews
+import ./reviews { Groups }
+import ./sources { ReviewSource, Sources }
 import ./term_list { TermList }
-import ./terms
-import ./words
+import ./terms { Term }
 
-// The program changes no file but by a save, and only once that file is known to be neither the
-// reviews nor the list of terms.
+// The program changes no file but by a save, and only once that file is known to be no risk to the
+// list or the reviews.
 claim never uses files except [files.read, io.save_or_print]
 claim never uses files except [files.read, run]
-claim before io.save_or_print(saved, _) { overwrite_risk(path: saved) returned none }
-claim before io.save_or_print(saved, _) { is_the_list(path: saved) returned false }
+
+claim before io.save_or_print(saved, _) {
+  if saved is some(file) {
+    any Sources.risk(known, path, _) returned none {
+      identical(path, file) and known.reviews is not none
+    }
+  }
+}
 
 // What a message calls the CSV that's saved with a poster.
 const beside_name = "the .csv file beside --out"
-
-const stream_names: List<Text> = [
-  "/dev/stdout", "/dev/fd/1", "/proc/self/fd/1", "/dev/stderr", "/dev/fd/2", "/proc/self/fd/2",
-]
 
 type Positive = Int where it >= 1, "has to be at least 1"
 
@@ -70,17 +71,8 @@ fn Options.selection(self) -> reviews.Selection {
 // The ways that a run can fail. Each one holds the message for the user.
 type Failure = bad_reviews(Text) | bad_option(Text) | read_failed(Text) | write_failed(Text)
 
-// `source` is the file that the bytes came from, even if that was by way of standard input.
-data Input { bytes: List<u8>, source: io.Stat? }
-
-fn read_input(file: cli.File?) -> Input {
-  if file is some(named) {
-    return Input { bytes: io.reader(named.path()).read_all(), source: io.stat(named.path()) }
-  }
-
-  redirected = io.open_stdin() else return Input { bytes: io.read_stdin(), source: none }
-  Input { bytes: redirected.read_all(), source: redirected.stat() }
-}
+// The files that a run saves. With no `out`, it prints.
+data Outputs { out: Path?, csv_beside: Path? }
 
 // Returns where the CSV is saved beside the poster, or none if the run doesn't save both.
 fn csv_beside_poster(options: Options) -> Path? {
@@ -98,13 +90,6 @@ fn csv_beside_poster(options: Options) -> Path? {
   path
 }
 
-fn is_same_file(first: Path?, second: Path?) -> Bool {
-  (some(one), some(other)) = (first, second) else return false
-  io.is_same_file(one, other) catch e { fail Failure.write_failed("{e}") }
-}
-
-fn is_the_list(path: Path?, options: Options) -> Bool { is_same_file(path, options.terms?.path()) }
-
 fn read_list(file: cli.File?) -> TermList {
   named = file else return TermList()
   bytes = io.reader(named.path()).read_all() catch e { fail Failure.read_failed("{e}") }
@@ -114,64 +99,95 @@ fn read_list(file: cli.File?) -> TermList {
   }
 }
 
-fn parse_groups(input: Input, options: Options) -> reviews.Groups {
+// `file` is where the bytes came from, even if that was by way of standard input.
+data Input { bytes: List<u8>, file: io.Stat? }
+
+fn read_input(file: cli.File?) -> Input {
+  if file is some(named) {
+    return Input { bytes: io.reader(named.path()).read_all(), file: io.stat(named.path()) }
+  }
+
+  redirected = io.open_stdin() else return Input { bytes: io.read_stdin(), file: none }
+  Input { bytes: redirected.read_all(), file: redirected.stat() }
+}
+
+fn read_reviews(options: Options) -> ReviewSource {
+  input = read_input(options.file) catch e { fail Failure.read_failed("{e}") }
   text = input.bytes.utf8() else fail Failure.bad_reviews("the reviews aren't UTF-8 text")
-  reviews.parse(text, options.selection()) catch e {
+  selection = options.selection()
+  groups = reviews.parse(text, selection) catch e {
     fail Failure.bad_reviews(match e {
       reviews.Problem(problem) => problem.message()
       csv.ParseError(error) => "{error}"
     })
   }
-}
 
-// What a run has read, and so mustn't lose.
-data Sources { reviews_file: io.Stat?, groups: read reviews.Groups, list: read TermList }
-
-// Whether the text is an earlier output that the run may replace. That can be given as the list, or
-// as the reviews by naming its columns, so one with a wording or with both groups doesn't count.
-fn is_replaceable(text: Str, options: Options, sources: Sources) -> Bool {
-  is_output = poster.is_poster(text)
-    or report.is_term_table(text)
-    or (options.csv and report.is_term_csv(text))
-  if not is_output { return false }
-  if words.lines(text).any(line => sources.list.wordings.has(unicode.trim(line))) { return false }
-  both = reviews.Selection {
-    ..options.selection(),
-    left: sources.groups.left.name,
-    right: sources.groups.right.name,
+  if groups.skipped > 0 {
+    io.print_error("Skipped {groups.skipped.with_noun("row", "rows")}: blank, or in neither group.")
   }
 
-  _ = reviews.parse(text, both) catch _ { return true }
-  false
+  ReviewSource { groups, selection, file: input.file }
 }
 
-// A save adds to standard output or error, even if the shell has redirected that to a file.
-fn is_standard_stream(path: Path) -> Bool {
-  if stream_names.has(path.display()) { return true }
-  target = file_details.link_target(path) catch io.Error { reason: :invalid, .. } { return false }
-  stream_names.has(target.utf8_lossy())
-}
-
-// Says why saving to this file could lose the reviews or the list, or returns none if it's safe.
-fn overwrite_risk(path: Path?, options: Options, sources: Sources) -> Text? {
-  out = try path
-  existing = try io.stat(out)
-  if sources.reviews_file is some(source) {
-    if existing.is_same_file(source) { return "is the file of reviews" }
-    if source.kind == :file and is_standard_stream(out) { return none }
+// Returns the terms to show, and warns of each wording and --ignore that matches nothing. A table
+// may be empty, but a poster can't.
+fn choose_terms(groups: Groups, list: TermList, options: Options) -> List<Term> {
+  counted = terms.count(groups.left.reviews, groups.right.reviews, list)
+  for wording in terms.unused_wordings(counted, list) {
+    warn("The wording \"{wording}\" matches no review.")
   }
 
-  // Any file may be the original of what was read, which a pipe or a copy may have converted.
-  if existing.kind != :file { return none }
-  text = io.read(out).utf8_lossy()
-  if text.is_empty() or is_replaceable(text, options, sources) { return none }
-  "may hold your reviews or your list, so remove the file or choose another name"
+  for ignored in terms.unmatched(counted, options.ignore, list) {
+    warn("--ignore \"{ignored}\" matches no term.")
+  }
+
+  chosen = terms.select(counted, options.min_reviews, options.ignore, list)
+  if chosen.is_empty() and not options.table {
+    fail Failure.bad_reviews("there are no terms to draw with --min-reviews {options.min_reviews}")
+  }
+
+  chosen
+}
+
+// Refuses the run if saving either file could lose what has been read.
+fn spare(known: Sources, outputs: Outputs, options: Options) {
+  refuse_any_risk("--out", outputs.out, known, options)
+  refuse_any_risk(beside_name, outputs.csv_beside, known, options)
 }
 
 // `name` is what the message calls the file.
-fn spare_sources(name: Str, path: Path?, options: Options, sources: Sources) {
-  risk = overwrite_risk(path, options, sources) catch e { fail Failure.write_failed("{e}") }
-  if risk is some(reason) { fail Failure.bad_option("{name} {reason}") }
+fn refuse_any_risk(name: Str, output: Path?, known: Sources, options: Options) {
+  path = output else return
+  found = known.risk(path, options.csv) catch e { fail Failure.write_failed("{e}") }
+  if found is some(risk) { fail Failure.bad_option("{name} {risk.message}") }
+}
+
+fn save_table(chosen: [Term], groups: Groups, outputs: Outputs, options: Options) {
+  text = if options.csv {
+    report.term_csv(groups, chosen)
+  } else {
+    report.term_table(groups, chosen)
+  }
+
+  write(outputs.out, text)
+}
+
+fn save_poster(chosen: [Term], groups: Groups, outputs: Outputs, options: Options) {
+  proved require terms.is_most_used_first(chosen)
+
+  page = poster.Page { width: options.width, height: options.height }
+  cloud = layout.lay_out(chosen, page.cloud_area(), page.largest_size())
+  write(outputs.out, poster.draw(cloud, groups, options.title, page))
+  io.print_error(report.summary(cloud, groups))
+  (some(out), some(beside)) = (outputs.out, outputs.csv_beside) else return
+
+  // A link from one name to the other may have led nowhere until the poster was saved.
+  is_poster = io.is_same_file(beside, out) catch e { fail Failure.write_failed("{e}") }
+  if is_poster {
+    fail Failure.write_failed("{beside_name} is the poster itself")
+  }
+
+  write(beside, report.term_csv(groups, chosen))
 }
 
 fn write(path: Path?, output: Str) {
@@ -190,55 +206,22 @@ fn run(options: Options) {
       or (options.csv and not options.table and csv_beside_poster returned saved)
   }
 
-  out = options.out?.path()
-  beside = csv_beside_poster(options)
+  outputs = Outputs { out: options.out?.path(), csv_beside: csv_beside_poster(options) }
   list = read_list(options.terms)
-  if is_the_list(out, options) { fail Failure.bad_option("--out is the list of terms") }
-  if is_the_list(beside, options) {
-    fail Failure.bad_option("{beside_name} is the list of terms")
-  }
+  known = Sources { list, list_file: options.terms?.path() }
 
-  input = read_input(options.file) catch e { fail Failure.read_failed("{e}") }
-  groups = parse_groups(input, options)
-  if groups.skipped > 0 {
-    io.print_error("Skipped {groups.skipped.with_noun("row", "rows")}: blank, or in neither group.")
-  }
+  // The check before the save has this one in it. It's made here too so that an output that's the
+  // list is reported ahead of any fault in the reviews.
+  spare(known, outputs, options)
 
-  counted = terms.count(groups.left.reviews, groups.right.reviews, list)
-  for wording in terms.unused_wordings(counted, list) {
-    warn("The wording \"{wording}\" matches no review.")
-  }
-
-  for ignored in terms.unmatched(counted, options.ignore, list) {
-    warn("--ignore \"{ignored}\" matches no term.")
-  }
-
-  used = terms.select(counted, options.min_reviews, options.ignore, list)
-  sources = Sources { reviews_file: input.source, groups, list }
+  source = read_reviews(options)
+  chosen = choose_terms(source.groups, list, options)
+  spare(Sources { ..known, reviews: source }, outputs, options)
   if options.table {
-    text = if options.csv { report.term_csv(groups, used) } else { report.term_table(groups, used) }
-    spare_sources("--out", out, options, sources)
-    return write(out, text)
+    save_table(chosen, source.groups, outputs, options)
+  } else {
+    save_poster(chosen, source.groups, outputs, options)
   }
-
-  if used.is_empty() {
-    fail Failure.bad_reviews("there are no terms to draw with --min-reviews {options.min_reviews}")
-  }
-
-  spare_sources("--out", out, options, sources)
-  spare_sources(beside_name, beside, options, sources)
-  page = poster.Page { width: options.width, height: options.height }
-  cloud = layout.lay_out(used, page.cloud_area(), page.largest_size())
-  write(out, poster.draw(cloud, groups, options.title, page))
-  io.print_error(report.summary(cloud, groups))
-  if beside is none { return }
-
-  // A link from one name to the other may have led nowhere until the poster was saved.
-  if is_same_file(beside, out) {
-    fail Failure.write_failed("{beside_name} is the poster itself")
-  }
-
-  write(beside, report.term_csv(groups, used))
 }
 
 fn report_error(exit_code: u8, message: Str) -> u8 {
