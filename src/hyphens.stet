@@ -1,6 +1,7 @@
 // Finds the compounds, which are the sets of words that any review hyphenates, however each review
 // types them.
-import ./phrases { Span }
+import ./ratings { is_top_of_scale }
+import ./spans { Span }
 import ./words { Word }
 
 // The first parts of one or more compounds.
@@ -58,15 +59,15 @@ data Use { span: Span, prefix: Int }
 // Small words alone don't count for a compound, and nor do words that start at the top of a scale.
 fn Compounds.uses(self, review: [Word]) -> List<Use> {
   claim every use in result { 0 <= use.span.start and use.span.end <= review.size }
-  claim every use in result { not phrases.is_top_of_scale(review, use.span.start) }
+  claim every use in result { not is_top_of_scale(review, use.span.start) }
 
   var found = List<Use>()
   for start in 0..review.size {
-    if phrases.is_top_of_scale(review, start) { continue }
+    if is_top_of_scale(review, start) { continue }
     var prefix = 0
     for end in start + 1..=review.size {
       prefix = @extended(prefix, review[end - 1]) else break
-      if @prefixes[prefix].is_compound and phrases.has_content(review[start..end]) {
+      if @prefixes[prefix].is_compound and words.has_content(review[start..end]) {
         found.push(Use { span: Span { start, end }, prefix })
       }
     }
@@ -79,7 +80,7 @@ fn Compounds.uses(self, review: [Word]) -> List<Use> {
 // then the earliest.
 pub fn Compounds.matches(self, review: [Word]) -> List<Span> {
   claim every span in result { 0 <= span.start and span.end <= review.size }
-  claim every span in result { not phrases.is_top_of_scale(review, span.start) }
+  claim every span in result { not is_top_of_scale(review, span.start) }
 
   @uses(review)
     .sorted_by(use => (-@prefixes[use.prefix].parts, -@prefixes[use.prefix].reviews))

@@ -1,6 +1,10 @@
 // Detects the words that belong together, and cuts a review into phrases and single words.
 import ./english { Role }
 import ./hyphens { Compounds }
+import ./ratings { is_top_of_scale }
+import ./spans {
+  Span, are_ends, ends_of_winners, holds_content, holds_negation, is_free, is_piece, is_unbeaten,
+}
 import ./tally { Tally }
 import ./words { Word }
 
@@ -27,9 +31,6 @@ pub fn Usage.of(reviews: [List<Word>]) -> Usage {
 
   Usage { tally, compounds }
 }
-
-// The words of a review from `start`, up to but not including `end`.
-pub data Span { start: Int, end: Int } where start < end
 
 // A negation passes this word, by itself or as half of a pair such as "find it".
 spec fn is_passed(review: [Word], at: Int) -> Bool {
@@ -84,16 +85,6 @@ pub fn keys_of_negations(text: Str) -> List<Text> {
 fn joined_keys(run: [Word]) -> Text { run.map(word => word.key).join(" ") }
 
 fn key_in(review: [Word], span: Span) -> Text { joined_keys(review[span.start..span.end]) }
-
-pub fn has_content(run: [Word]) -> Bool { run.any(word => word.role == :content) }
-
-// A number straight after "out of", as in "two out of five stars", isn't the rating that was given.
-pub fn is_top_of_scale(review: [Word], at: Int) -> Bool {
-  at >= 2
-    and review[at - 2].spelling == "out"
-    and review[at - 1].spelling == "of"
-    and review[at].is_number()
-}
 
 // What counts as one word when phrases are detected. A compound does, even if it's typed with
 // spaces.
@@ -162,14 +153,6 @@ fn Usage.is_phrase(self, review: [Word], run: Run) -> Bool {
     .filter(unit => unit.role == :content)
     .map(unit => @tally.count(key_in(review, unit.span)))
   3 * repeats * counts.size >= counts.sum()
-}
-
-spec fn holds_content(review: [Word], start: Int, end: Int) -> Bool {
-  any at, word in review { start <= at < end and word.role == :content }
-}
-
-spec fn holds_negation(review: [Word], span: Span) -> Bool {
-  any at, word in review { span.start <= at < span.end and word.role == :negation }
 }
 
 // A wording matches here, and nothing but a detected phrase competes with it. Only a hyphenated
@@ -332,42 +315,6 @@ fn Usage.phrase_ends(self, review: [Word], listed: [Span]) -> List<Int> {
   ends
 }
 
-// Takes each span that overlaps none that was taken before it. Any other word is a piece by itself.
-fn ends_of_winners(spans: [Span], size: Size) -> List<Int> {
-  proved require every span in spans { 0 <= span.start and span.end <= size }
-  claim result.size == size and every start, end in result { start < end <= size }
-  claim every start, end in result { end == start + 1 or spans.has(Span { start, end }) }
-  claim every i, span in spans {
-    if is_unbeaten(spans, i) { is_piece(result, span) }
-  }
-
-  var ends = List.filled_by(size, at => at + 1)
-  var is_absorbed = List.filled(size, false)
-  for done, span in spans {
-    invariant every at in 0..size {
-      if is_absorbed[at] {
-        any j in 0..done { spans[j].start <= at < spans[j].end }
-      }
-    }
-
-    invariant every start, end in ends {
-      end == start + 1 or every at in start..end { is_absorbed[at] }
-    }
-
-    invariant every i in 0..done {
-      if is_unbeaten(spans, i) {
-        is_piece(ends, spans[i]) and every at in spans[i].start..spans[i].end { is_absorbed[at] }
-      }
-    }
-
-    if is_absorbed[span.start..span.end].has(true) { continue }
-    for at in span.start..span.end { is_absorbed[at] = true }
-    ends[span.start] = span.end
-  }
-
-  ends
-}
-
 fn sparing_negations(review: [Word], spans: [Span], candidates: [Span]) -> List<Span> {
   proved require every span in spans { 0 <= span.start and span.end <= review.size }
   claim every span in result {
@@ -429,7 +376,7 @@ fn attach_negations(review: [Word], edit ends: [Int]) {
 
     // The term may be a phrase that starts with a word that's passed, as "too long" does.
     for next in start + 1..=min(reach(review, start), review.size - 1) {
-      if has_content(review[next..ends[next]]) {
+      if words.has_content(review[next..ends[next]]) {
         ends[start] = ends[next]
         break
       }

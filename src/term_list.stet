@@ -1,6 +1,7 @@
 // The shop's list of terms. Each line is one term, and gives the wordings that count for it.
 import unicode
-import ./phrases { Span }
+import ./phrases
+import ./spans { Span }
 import ./words { Word }
 
 data Wording { text: Text, key: Text, marks: List<Mark> }
@@ -86,7 +87,7 @@ pub fn TermList.matches(self, review: [Word]) -> List<Span> {
     for last in first..said.size {
       key.add(said[last].key)
       run = review[places[start]..=places[last]]
-      if @listing(key, run) is not none and phrases.has_content(run) {
+      if @listing(key, run) is not none and words.has_content(run) {
         // A negation crosses no mark by itself, so all of a wording such as "No, thanks" is kept.
         is_cut_off = places[first] - places[start] > first - start
         span = Span { start: places[if is_cut_off { start } else { first }], end: places[last] + 1 }
@@ -147,7 +148,7 @@ fn read_wording(text: Str) -> Wording {
   if text.is_empty() { fail Fault.empty_wording }
   run = words.split(text)
   said = words.without_marks(run)
-  if not phrases.has_content(said) { fail Fault.no_term_word(text) }
+  if not words.has_content(said) { fail Fault.no_term_word(text) }
   if said[1..].any(word => word.role == :negation) { fail Fault.late_negation(text) }
   Wording { text, key: phrases.key_of(said), marks: marks_in(run) }
 }

@@ -228,7 +228,7 @@ fn mention_of(piece: [Word], list: TermList) -> Mention? {
     mention.key == (list.find(piece)?.key else phrases.key_of(piece))
   }
 
-  if not phrases.has_content(piece) { return none }
+  if not words.has_content(piece) { return none }
   mention_in(piece, list)
 }
 

@@ -136,3 +136,5 @@ fn word_of(chars: [Char], is_possessive: Bool) -> Word {
 }
 
 fn mark_of(take spelling: Text) -> Word { Word { spelling, key: "", role: :mark } }
+
+pub fn has_content(run: [Word]) -> Bool { run.any(word => word.role == :content) }

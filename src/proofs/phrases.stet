@@ -1,21 +1,11 @@
 // What the steps of cutting a review tell each other, to prove that a negation keeps its term.
 part of phrases
 
-// `ends` has, for each word, the end of the piece that would start there.
-spec fn are_ends(review: [Word], ends: [Int]) -> Bool {
-  ends.size == review.size and every at, end in ends { at < end <= review.size }
-}
-
 // The negation reaches the start of a term, which is a content word or a phrase.
 spec fn reaches_term(review: [Word], ends: [Int], negation: Int, target: Int) -> Bool {
   reaches(review, negation, target)
     and target < ends.size
     and holds_content(review, target, ends[target])
-}
-
-// No piece that starts before this word runs over it.
-spec fn is_free(ends: [Int], at: Int) -> Bool {
-  every start, end in ends { start >= at or end <= at }
 }
 
 // No phrase includes a negation that reaches a term.
@@ -40,23 +30,11 @@ spec fn spares_negations(review: [Word], span: Span, candidates: [Span]) -> Bool
   }
 }
 
-// A piece starts and ends where the span does.
-spec fn is_piece(ends: [Int], span: Span) -> Bool {
-  0 <= span.start < ends.size and is_free(ends, span.start) and ends[span.start] == span.end
-}
-
 // The piece at `start` now runs to `end`, where it did before or where the next term does.
 spec fn is_extended(review: [Word], ends: [Int], start: Int, end: Int) -> Bool {
   any term, term_end in ends {
     start <= term and term_end == end and every at, other_end in ends {
       if start < at < term { not holds_content(review, at, other_end) }
     }
-  }
-}
-
-// No other span before this one overlaps it.
-spec fn is_unbeaten(spans: [Span], at: Int) -> Bool {
-  0 <= at < spans.size and every j in 0..at {
-    spans[j] == spans[at] or spans[j].end <= spans[at].start or spans[at].end <= spans[j].start
   }
 }
