@@ -1,5 +1,6 @@
 // The shop's list of terms. Each line is one term, and gives the wordings that count for it.
 import unicode
+import ./negations
 import ./phrases
 import ./spans { Span }
 import ./words { Word }
@@ -82,7 +83,7 @@ pub fn TermList.matches(self, review: [Word]) -> List<Span> {
   var found = List<(Int, Span)>()
   for start, word in said {
     is_negated = word.role == :negation
-    first = if is_negated { phrases.reach(said, start) } else { start }
+    first = if is_negated { negations.reach(said, start) } else { start }
     var key: Text = if is_negated { "not " } else { "" }
     for last in first..said.size {
       key.add(said[last].key)

@@ -1,15 +1,15 @@
 // What the steps of cutting a review tell each other, to prove that a negation keeps its term.
-part of phrases
+part of negations
 
 // The negation reaches the start of a term, which is a content word or a phrase.
-spec fn reaches_term(review: [Word], ends: [Int], negation: Int, target: Int) -> Bool {
+pub spec fn reaches_term(review: [Word], ends: [Int], negation: Int, target: Int) -> Bool {
   reaches(review, negation, target)
     and target < ends.size
     and holds_content(review, target, ends[target])
 }
 
 // No phrase includes a negation that reaches a term.
-spec fn leaves_negations(review: [Word], ends: [Int]) -> Bool {
+pub spec fn leaves_negations(review: [Word], ends: [Int]) -> Bool {
   every negation, end in ends {
     every target in 0..review.size {
       if reaches_term(review, ends, negation, target) {
@@ -20,7 +20,7 @@ spec fn leaves_negations(review: [Word], ends: [Int]) -> Bool {
 }
 
 // The span has no negation that reaches a content word or one of the `candidates`.
-spec fn spares_negations(review: [Word], span: Span, candidates: [Span]) -> Bool {
+pub spec fn spares_negations(review: [Word], span: Span, candidates: [Span]) -> Bool {
   every negation in span.start..span.end {
     every target in 0..review.size {
       if reaches(review, negation, target) {
@@ -31,7 +31,7 @@ spec fn spares_negations(review: [Word], span: Span, candidates: [Span]) -> Bool
 }
 
 // The piece at `start` now runs to `end`, where it did before or where the next term does.
-spec fn is_extended(review: [Word], ends: [Int], start: Int, end: Int) -> Bool {
+pub spec fn is_extended(review: [Word], ends: [Int], start: Int, end: Int) -> Bool {
   any term, term_end in ends {
     start <= term and term_end == end and every at, other_end in ends {
       if start < at < term { not holds_content(review, at, other_end) }
