@@ -1,14 +1,15 @@
 // Finds the compounds, which are the sets of words that any review hyphenates, however each review
 // types them.
+import ./keys
 import ./ratings { is_top_of_scale }
 import ./spans { Span }
 import ./words { Word }
 
 // The first parts of one or more compounds.
 data Prefix {
-  parts: Int,
   longer: Map<Text, Int> = Map(),  // For the key of each next part, where that prefix is.
   is_compound: Bool = false,
+  parts: Int = 0,    // How many parts the compound has.
   reviews: Int = 0,  // How many reviews use the compound.
 }
 
@@ -16,7 +17,7 @@ data Prefix {
 pub type Compounds { prefixes: List<Prefix> }
 
 pub fn Compounds.of(reviews: [List<Word>]) -> Compounds {
-  var compounds = Compounds { prefixes: [Prefix { parts: 0 }] }
+  var compounds = Compounds { prefixes: [Prefix {}] }
   for review in reviews {
     for word in review {
       if word.role != :mark and word.spelling.has('-') { compounds.add(word) }
@@ -34,23 +35,24 @@ pub fn Compounds.of(reviews: [List<Word>]) -> Compounds {
 
 fn Compounds.add(edit self, hyphenated: Word) {
   var at = 0
-  for part in hyphenated.key.split(' ') {
+  for part in keys.parts(hyphenated.key) {
     if not @prefixes[at].longer.has(part) {
       @prefixes[at].longer[part] = @prefixes.size
-      @prefixes.push(Prefix { parts: @prefixes[at].parts + 1 })
+      @prefixes.push(Prefix {})
     }
 
     at = @prefixes[at].longer[part]
   }
 
   @prefixes[at].is_compound = true
+  @prefixes[at].parts = keys.part_count(hyphenated.key)
 }
 
 // Returns the prefix that this word makes of another, or none if no compound goes on that way.
 fn Compounds.extended(self, prefix: Int, word: Word) -> Int? {
   if word.role == :mark { return none }
   var at = prefix
-  for part in word.key.split(' ') { at = try @prefixes[at].longer.get(part) }
+  for part in keys.parts(word.key) { at = try @prefixes[at].longer.get(part) }
   at
 }
 

@@ -1,10 +1,8 @@
 // Detects the words that belong together, and cuts a review into phrases and single words.
 import ./english { Role }
 import ./hyphens { Compounds }
-import ./negations {
-  attach_negations, is_passed, leaves_negations, reach, reaches, reaches_term, skip_passed,
-  sparing_negations,
-}
+import ./keys
+import ./negations { attach_negations, leaves_negations, reaches, reaches_term, sparing_negations }
 import ./ratings { is_top_of_scale }
 import ./spans {
   Span, are_ends, ends_of_winners, holds_content, holds_negation, is_piece, is_unbeaten,
@@ -34,39 +32,7 @@ pub fn Usage.of(reviews: [List<Word>]) -> Usage {
   Usage { tally, compounds }
 }
 
-// All the ways of negating a term share a key, so "wasn't very funny" is a variant of "not funny".
-pub fn key_of(run: [Word]) -> Text {
-  claim if run[0].role != :negation { result == joined_keys(run) }
-  claim every at in 0..run.size {
-    if reaches(run, 0, at) and not is_passed(run, at) { result == "not {joined_keys(run[at..])}" }
-  }
-
-  if run[0].role != :negation { return joined_keys(run) }
-  "not {joined_keys(run[reach(run, 0)..])}"
-}
-
-// Returns the key of each term that this may be a negation of, the longest first. "Not too long"
-// may negate "too long" or "long", and "not-funny" negates "funny".
-pub fn keys_negated_by(run: [Word]) -> List<Text> {
-  if run[0].role != :negation {
-    return if joined_keys(run).strip_prefix("not ") is some(key) { [key] } else { [] }
-  }
-
-  List.filled_by(min(reach(run, 0), run.size - 1), passed => key_of(run[1 + passed..]))
-}
-
-// Returns each key that a negation of these words may have. A negation passes the "feel" of "feel
-// good" but not of "feel-good", so there are two for either.
-pub fn keys_of_negations(text: Str) -> List<Text> {
-  run = words.without_marks(words.split(text))
-  unhyphenated = words.split(words.spelled(run).replace("-", " "))
-  parts = joined_keys(run).split(' ').list()
-  List.filled_by(skip_passed(unhyphenated, 0) + 1, passed => "not {parts[passed..].join(" ")}")
-}
-
-fn joined_keys(run: [Word]) -> Text { run.map(word => word.key).join(" ") }
-
-fn key_in(review: [Word], span: Span) -> Text { joined_keys(review[span.start..span.end]) }
+fn key_in(review: [Word], span: Span) -> Text { keys.of_words(review[span.start..span.end]) }
 
 // What counts as one word when phrases are detected. A compound does, even if it's typed with
 // spaces.
@@ -241,8 +207,8 @@ pub proof fn reached_word_is_negated(
   require every other in listed { 0 <= other.start and other.end <= review.size }
   require usage.cut(review, listed).has(span) and span.start <= at < span.end
 
-  claim if key_of(review[span.start..span.end]) returns key {
-    key == "not {joined_keys(review[at..span.end])}"
+  claim if keys.of_term(review[span.start..span.end]) returns key {
+    key == "not {keys.of_words(review[at..span.end])}"
   }
 }
 

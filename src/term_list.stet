@@ -1,7 +1,7 @@
 // The shop's list of terms. Each line is one term, and gives the wordings that count for it.
 import unicode
+import ./keys
 import ./negations
-import ./phrases
 import ./spans { Span }
 import ./words { Word }
 
@@ -17,7 +17,7 @@ fn marks_in(run: [Word]) -> List<Mark> {
     if word.role == :mark {
       marks.push(Mark { spelling: word.spelling, words_after })
     } else {
-      words_after += 1 + word.key.count(" ")
+      words_after += keys.part_count(word.key)
     }
   }
 
@@ -44,7 +44,7 @@ pub fn TermList.new() -> TermList { TermList {} }
 
 // The term that the list gives to some words.
 pub data Listing {
-  key: Text,             // This has a bar, so it's never the key of a term that isn't listed.
+  key: Text,
   label: Text?,          // A line's negated term has none, and is shown as the reviews word it.
   wordings: List<Text>,  // Those that the words match or negate. They're variants of each other.
 }
@@ -54,10 +54,10 @@ pub data Listing {
 pub fn TermList.find(self, piece: [Word]) -> Listing? {
   if @entries.is_empty() { return none }
   said = words.without_marks(piece)
-  if @listing(phrases.key_of(said), piece) is some(plain) { return plain }
-  for key in phrases.keys_negated_by(said) {
+  if @listing(keys.of_term(said), piece) is some(plain) { return plain }
+  for key in keys.negated_by(said) {
     plain = @listing(key, piece) else continue
-    return Listing { key: "not {plain.key}", label: none, wordings: plain.wordings }
+    return Listing { key: keys.negated(plain.key), label: none, wordings: plain.wordings }
   }
 
   none
@@ -68,7 +68,7 @@ fn TermList.listing(self, key: Str, run: [Word]) -> Listing? {
   entry = try @entries.get(key)
   wordings = entry.wordings.filter(wording => wording.may_cross(run)).map(wording => wording.text)
   if wordings.is_empty() { return none }
-  Listing { key: "|{entry.label}", label: entry.label, wordings }
+  Listing { key: keys.listed(entry.label), label: entry.label, wordings }
 }
 
 // Returns each place where a wording of several words matches, the longest first and then the
@@ -84,31 +84,22 @@ pub fn TermList.matches(self, review: [Word]) -> List<Span> {
   for start, word in said {
     is_negated = word.role == :negation
     first = if is_negated { negations.reach(said, start) } else { start }
-    var key: Text = if is_negated { "not " } else { "" }
+    var key = keys.begin(is_negated)
     for last in first..said.size {
-      key.add(said[last].key)
+      keys.add_word(edit key, said[last])
       run = review[places[start]..=places[last]]
       if @listing(key, run) is not none and words.has_content(run) {
         // A negation crosses no mark by itself, so all of a wording such as "No, thanks" is kept.
         is_cut_off = places[first] - places[start] > first - start
         span = Span { start: places[if is_cut_off { start } else { first }], end: places[last] + 1 }
-        if length(key) > 1 or is_cut_off { found.push((length(key), span)) }
+        if keys.length(key) > 1 or is_cut_off { found.push((keys.length(key), span)) }
       }
 
-      key.add(" ")
-      if not @has_key_that_begins(key) { break }
+      if not keys.has_longer(@sorted_keys, key) { break }
     }
   }
 
   found.sorted_by(((size, span)) => (-size, span.start)).map(((_, span)) => span)
-}
-
-// The parts of a hyphenated word count, so that all of a wording's variants are equally long.
-fn length(key: Str) -> Int { key.trim_prefix("not ").split(' ').count() }
-
-fn TermList.has_key_that_begins(self, prefix: Str) -> Bool {
-  next = @sorted_keys.get(@sorted_keys.partition_point(key => key < prefix)) else return false
-  next.starts_with(prefix)
 }
 
 pub type Fault =
@@ -151,7 +142,7 @@ fn read_wording(text: Str) -> Wording {
   said = words.without_marks(run)
   if not words.has_content(said) { fail Fault.no_term_word(text) }
   if said[1..].any(word => word.role == :negation) { fail Fault.late_negation(text) }
-  Wording { text, key: phrases.key_of(said), marks: marks_in(run) }
+  Wording { text, key: keys.of_term(said), marks: marks_in(run) }
 }
 
 fn TermList.add_line(edit self, line: Str, line_number: Int) {
@@ -166,7 +157,7 @@ fn TermList.add_line(edit self, line: Str, line_number: Int) {
 
   texts = Map.of(wordings, wording => (wording.key, wording.text))
   for wording in wordings {
-    for key in phrases.keys_of_negations(wording.text) {
+    for key in keys.of_negations(wording.text) {
       if texts.get(key) is some(negation) { fail Fault.with_negation(wording.text, negation) }
     }
   }

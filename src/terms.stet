@@ -1,5 +1,6 @@
 // Finds the terms in two groups' reviews, and counts the reviews that use each.
 import unicode
+import ./keys
 import ./lean { Lean, Share, full_lean }
 import ./phrases { Usage }
 import ./tally { Tally }
@@ -225,7 +226,7 @@ fn mentions(review: [Word], usage: Usage, list: TermList) -> List<Mention> {
 fn mention_of(piece: [Word], list: TermList) -> Mention? {
   claim (result is not none) == any word in piece { word.role == :content }
   claim if result is some(mention) {
-    mention.key == (list.find(piece)?.key else phrases.key_of(piece))
+    mention.key == (list.find(piece)?.key else keys.of_term(piece))
   }
 
   if not words.has_content(piece) { return none }
@@ -234,7 +235,7 @@ fn mention_of(piece: [Word], list: TermList) -> Mention? {
 
 fn mention_in(piece: [Word], list: TermList) -> Mention {
   spelling = words.spelled(piece)
-  listing = list.find(piece) else return Mention { key: phrases.key_of(piece), spelling }
+  listing = list.find(piece) else return Mention { key: keys.of_term(piece), spelling }
   Mention { key: listing.key, spelling: listing.label else spelling, wordings: listing.wordings }
 }
 

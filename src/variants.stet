@@ -4,7 +4,8 @@
 import unicode
 
 // Returns a key that a word shares with its variants. It needn't be a word itself. A hyphen becomes
-// a space, so that "page-turner" has the key of the phrase "page turner".
+// a space, so that "page-turner" has the key of the phrase "page turner". keys.stet has the rules
+// for a term's key.
 pub fn key(spelling: Str) -> Text {
   without_accents(spelling).split('-').map(part => stem(part.trim_suffix("'s"))).join(" ")
 }
@@ -33,8 +34,12 @@ fn stem(word: Str) -> Text {
 table is_own_stem(word: Str) -> Bool {
   "news" or "series" or "species" or "bias" or "alias" or "atlas" or "canvas" or "lens" => true
   "finale" or "heroine" or "humane" or "locale" or "morale" or "rationale" or "suite" => true
-  "evening" or "herring" or "earring" or "wicked" or "rugged" or "setting" or "notting" => true
-  else => false
+  "evening" or "herring" or "earring" or "wicked" or "rugged" or "setting" => true
+
+  // Its stem would be "not", which marks a key as negated (keys.stet). "Notting Hill" would then
+  // count for "not a hill".
+  "notting" => true
+  else      => false
 }
 
 table irregular_singular(word: Str) -> Str? {
