@@ -78,28 +78,54 @@ pub fn TermList.matches(self, review: [Word]) -> List<Span> {
   claim every span in result { 0 <= span.start and span.end <= review.size }
 
   if @entries.is_empty() { return [] }
-  said = words.without_marks(review)
   places = List.filled_by(review.size, at => at).filter(at => review[at].role != :mark)
-  var found = List<(Int, Span)>()
+  @search(words.without_marks(review))
+    .filter_map(hit => @match_of(hit, review, places))
+    .sorted_by(found => (-found.length, found.span.start))
+    .map(found => found.span)
+}
+
+// Some words that have the key of a wording. They're numbered with the review's marks left out.
+data Hit {
+  key: Text,
+  start: Int,
+  reached: Int,  // The word that a negation at `start` reaches, or else just `start`.
+  last: Int,
+}
+
+// Finds every run of words that has the key of a wording, whatever marks were between them.
+fn TermList.search(self, said: [Word]) -> List<Hit> {
+  var hits = List<Hit>()
   for start, word in said {
     is_negated = word.role == :negation
-    first = if is_negated { negations.reach(said, start) } else { start }
+    reached = if is_negated { negations.reach(said, start) } else { start }
     var key = keys.begin(is_negated)
-    for last in first..said.size {
+    for last in reached..said.size {
       keys.add_word(edit key, said[last])
-      run = review[places[start]..=places[last]]
-      if @listing(key, run) is not none and words.has_content(run) {
-        // A negation crosses no mark by itself, so all of a wording such as "No, thanks" is kept.
-        is_cut_off = places[first] - places[start] > first - start
-        span = Span { start: places[if is_cut_off { start } else { first }], end: places[last] + 1 }
-        if keys.length(key) > 1 or is_cut_off { found.push((keys.length(key), span)) }
-      }
-
+      if @entries.has(key) { hits.push(Hit { key, start, reached, last }) }
       if not keys.has_longer(@sorted_keys, key) { break }
     }
   }
 
-  found.sorted_by(((size, span)) => (-size, span.start)).map(((_, span)) => span)
+  hits
+}
+
+data Match { span: Span, length: Int }
+
+// Returns the words of a hit that are to be kept whole. There are none if its punctuation isn't the
+// wording's, or if it's one word. `places` has where each word that isn't a mark is in the review.
+fn TermList.match_of(self, hit: Hit, review: [Word], places: [Int]) -> Match? {
+  claim if result is some(found) { 0 <= found.span.start and found.span.end <= review.size }
+
+  (start, reached, end) = (places[hit.start], places[hit.reached], places[hit.last] + 1)
+  run = review[start..end]
+  if @listing(hit.key, run) is none or not words.has_content(run) { return none }
+  length = keys.length(hit.key)
+
+  // A negation crosses no mark by itself, so all of a wording such as "No, thanks" is kept.
+  is_cut_off = review[start..reached].any(word => word.role == :mark)
+  if is_cut_off { return Match { span: Span { start, end }, length } }
+  if length > 1 { Match { span: Span { start: reached, end }, length } } else { none }
 }
 
 pub type Fault =
