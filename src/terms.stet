@@ -3,6 +3,7 @@ import unicode
 import ./keys
 import ./lean { Lean, Share, full_lean }
 import ./phrases { Usage }
+import ./pieces
 import ./tally { Tally }
 import ./term_list { TermList }
 import ./words { Word }
@@ -206,17 +207,17 @@ fn words_by_review(left_reviews: [Text], right_reviews: [Text]) -> List<List<Wor
 fn mentions(review: [Word], usage: Usage, list: TermList) -> List<Mention> {
   // Only a whole piece is a mention, so a word inside a phrase or a negated term isn't one.
   claim every mention in result {
-    any span in usage.cut(review, list.matches(review)) {
+    any span in pieces.cut(review, usage, list.matches(review)) {
       mention_of(review[span.start..span.end], list) == mention
     }
   }
 
-  claim every span in usage.cut(review, list.matches(review)) {
+  claim every span in pieces.cut(review, usage, list.matches(review)) {
     if mention_of(review[span.start..span.end], list) is some(mention) { result.has(mention) }
   }
 
   var found = List<Mention>()
-  for span in usage.cut(review, list.matches(review)) {
+  for span in pieces.cut(review, usage, list.matches(review)) {
     if mention_of(review[span.start..span.end], list) is some(mention) { found.push(mention) }
   }
 
