@@ -1,4 +1,13 @@
 // Detects the words that belong together, and chooses among the phrases that overlap.
+//
+// That takes two rounds, since each of two things depends on the other. Phrases are made of units,
+// so the wordings and compounds have to be settled first. But one of those gives way if it has a
+// negation that reaches a term, and that term may be a phrase. In "slow but not well written", the
+// compound "slow but not" only gives way if "well written" is one.
+//
+// So the first round, in `units_of`, guesses that a phrase starts wherever one could. The second,
+// in `Usage.phrase_ends`, knows the phrases, and lets a compound that gave way for nothing stand
+// alone.
 import ./english { Role }
 import ./hyphens { Compounds }
 import ./keys
@@ -45,13 +54,12 @@ fn units_of(review: [Word], wordings: [Span], compounds: [Span]) -> List<Unit> {
   claim every unit in result { 0 <= unit.span.start and unit.span.end <= review.size }
 
   // No phrase is known yet, so any word that can open one may start the term of a negation.
-  joined = wordings + compounds
-  var terms = copy joined
+  var openers = List<Span>()
   for at, word in review {
-    if word.role == :opener { terms.push(Span { start: at, end: at + 1 }) }
+    if word.role == :opener { openers.push(Span { start: at, end: at + 1 }) }
   }
 
-  ends = ends_of_winners(sparing_negations(review, joined, terms), review.size)
+  ends = ends_after_round(review, wordings, compounds, guessed_terms: openers)
   var units = List<Unit>(), start = 0
   while start < review.size {
     end = ends[start]
@@ -135,28 +143,48 @@ pub fn Usage.phrase_ends(self, review: [Word], listed: [Span]) -> List<Int> {
     .sorted_by(run => (-run.units.size, -@tally.count(key_in(review, run.span))))
 
   // A phrase is made of whole units, and a compound that's in no phrase stands alone.
-  detected = phrases.map(run => run.span) + compounds
-  candidates = wordings + detected
-  var found = sparing_negations(review, wordings, candidates)
+  ends_after_round(review, wordings, phrases.map(run => run.span) + compounds, guessed_terms: [])
+}
+
+// Chooses among the `wordings`, and then among the `detected` spans, each with the strongest first.
+// One is left out if it has a negation that reaches a term, even one of the `guessed_terms`.
+fn ends_after_round(
+  review: [Word],
+  wordings: [Span],
+  detected: [Span],
+  guessed_terms: [Span],
+) -> List<Int> {
+  proved require every span in wordings { 0 <= span.start and span.end <= review.size }
+  proved require every span in detected { 0 <= span.start and span.end <= review.size }
+  claim are_ends(review, result) and leaves_negations(review, result)
+  claim every start, end in result {
+    end == start + 1 or wordings.has(Span { start, end }) or detected.has(Span { start, end })
+  }
+
+  claim every wording in wordings {
+    if is_unopposed(review, wordings, wording) { is_piece(result, wording) }
+  }
+
+  terms = wordings + detected + guessed_terms
+  var found = sparing_negations(review, wordings, terms)
   spec kept = found
-  found += sparing_negations(review, detected, candidates)
+  found += sparing_negations(review, detected, terms)
   ends = ends_of_winners(found, review.size)
 
   // The wordings come first, so only another wording can beat one.
-  prove every wording in listed {
-    if is_unopposed(review, listed, wording) { wordings.has(wording) and kept.has(wording) }
+  prove every wording in wordings {
+    if is_unopposed(review, wordings, wording) { kept.has(wording) }
   }
 
   prove every i, wording in kept {
-    found[i] == wording and if is_unopposed(review, listed, wording) { is_unbeaten(found, i) }
+    found[i] == wording and if is_unopposed(review, wordings, wording) { is_unbeaten(found, i) }
   }
 
-  // A term is a content word or one of the candidates, so a phrase with its negation was dropped.
+  // A term is a content word or one of the `terms`, so a phrase with its negation was dropped.
   prove every negation in 0..review.size {
     every target in 0..review.size {
       if reaches_term(review, ends, negation, target) {
-        (review[target].role == :content
-            or candidates.has(Span { start: target, end: ends[target] }))
+        (review[target].role == :content or terms.has(Span { start: target, end: ends[target] }))
           and every span in found { not (span.start <= negation < span.end) }
       }
     }
