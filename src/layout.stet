@@ -71,7 +71,7 @@ pub fn Cloud.unplaced(self) -> List<Term> {
   @placements.filter(placement => placement.spot is none).map(placement => placement.term)
 }
 
-fn Cloud.shows_first(self) -> Bool {
+fn Cloud.draws_most_used(self) -> Bool {
   @placements.first() is some(first) and first.spot is not none
 }
 
@@ -134,7 +134,7 @@ spec fn has_fair_axis(cloud: Cloud, area: Area) -> Bool {
 
 // The cloud isn't blank, unless its first term is too small to read, or about half as wide as the
 // area, or about as tall.
-spec fn draws_first_term(cloud: Cloud, area: Area) -> Bool {
+spec fn is_not_needlessly_blank(cloud: Cloud, area: Area) -> Bool {
   first = cloud.placements.first() else return true
   if first.size >= smallest_size
       and first.text.width + first.size + 8 <= area.half_width
@@ -143,83 +143,118 @@ spec fn draws_first_term(cloud: Cloud, area: Area) -> Bool {
   }
 }
 
-// What `lay_out` keeps true of its best cloud so far.
-spec fn may_be_chosen(cloud: Cloud, terms: [Term], area: Area, largest_size: Int) -> Bool {
+// What holds of a cloud at any size of type. Neither a long axis nor small type can serve as an
+// excuse to leave terms out.
+spec fn is_well_laid_out(cloud: Cloud, terms: [Term], area: Area) -> Bool {
   is_sound(cloud, terms, area)
     and keeps_order_of_sizes(cloud.placements)
     and shows_what_fits(cloud, area)
     and has_fair_axis(cloud, area)
-    and draws_first_term(cloud, area)
-    and terms.size > 0
-    and cloud.scale.top_reviews == terms[0].left + terms[0].right
-    and min(largest_size, smallest_top_size) <= cloud.scale.top_size <= largest_size
+    and is_not_needlessly_blank(cloud, area)
 }
 
-// Tries smaller and smaller type until every term fits. If that never happens, it returns the cloud
-// that shows the most, of those that show the first term if any does.
+// Chooses the size of type. That's the best of the usual steps, unless it takes some other size to
+// draw the most used term.
 pub fn lay_out(terms: [Term], area: Area, largest_size: Size) -> Cloud {
   require terms.first() is some(top) and top.reviews() > 0
   proved require is_most_used_first(terms)
 
-  claim is_sound(result, terms, area) and keeps_order_of_sizes(result.placements)
-
-  // Neither a long axis nor small type can serve as an excuse to leave terms out.
-  claim shows_what_fits(result, area) and has_fair_axis(result, area)
+  claim is_well_laid_out(result, terms, area)
   claim result.scale.top_reviews == terms[0].reviews()
   claim min(largest_size, smallest_top_size) <= result.scale.top_size <= largest_size
-
-  claim draws_first_term(result, area)
 
   // The most used term is drawn if any size of type that's allowed would draw it.
   claim every top_size in smallest_top_size..=largest_size {
     if lay_out_at(TypeScale { ..result.scale, top_size }, terms, area) returns other {
-      result.shows_first() or not other.shows_first()
+      result.draws_most_used() or not other.draws_most_used()
     }
   }
 
-  top_reviews = terms[0].reviews()
-  var scale = TypeScale { top_reviews, top_size: largest_size }
-  var best = lay_out_at(scale, terms, area)
-  while best.placements.any(placement => placement.spot is none) {
-    invariant may_be_chosen(best, terms, area, largest_size)
-    invariant scale.top_reviews == top_reviews and scale.top_size <= largest_size
+  largest = TypeScale { top_reviews: terms[0].reviews(), top_size: largest_size }
+  usual = best_cloud(usual_steps(largest), terms, area)
+  if usual.draws_most_used() { return usual }
 
-    scale.top_size = scale.top_size * 15 / 16
-    if scale.top_size < smallest_top_size { break }
-    cloud = lay_out_at(scale, terms, area)
+  // Smaller type doesn't always help, since the axis grows as rare terms drop out. So the steps may
+  // have jumped over every size that draws it.
+  others = every_step(largest).filter(scale => is_worth_packing(scale, terms, area))
+  if others.is_empty() { return usual }
+  best = best_cloud(others, terms, area)
+  if best.draws_most_used() { best } else { usual }
+}
+
+// Shrinks the type by a sixteenth at a time.
+fn usual_steps(largest: TypeScale) -> List<TypeScale> {
+  claim not result.is_empty()
+  claim every scale in result {
+    scale.top_reviews == largest.top_reviews
+      and min(largest.top_size, smallest_top_size) <= scale.top_size <= largest.top_size
+  }
+
+  var steps: List<TypeScale> = [largest]
+  var top_size: Size = largest.top_size * 15 / 16
+  while top_size >= smallest_top_size {
+    steps.push(TypeScale { ..largest, top_size })
+    top_size = top_size * 15 / 16
+  }
+
+  steps
+}
+
+// Shrinks the type by a pixel at a time.
+fn every_step(largest: TypeScale) -> List<TypeScale> {
+  claim every scale in result {
+    scale.top_reviews == largest.top_reviews
+      and smallest_top_size <= scale.top_size <= largest.top_size
+  }
+
+  claim every top_size in smallest_top_size..=largest.top_size {
+    result.has(TypeScale { ..largest, top_size })
+  } by {
+    prove result[largest.top_size - top_size] == TypeScale { ..largest, top_size }
+  }
+
+  List.filled_by(max(largest.top_size - smallest_top_size + 1, 0), smaller => {
+    TypeScale { ..largest, top_size: largest.top_size - smaller }
+  })
+}
+
+// Tries each scale in turn until every term fits, and returns the first cloud with the most merit.
+fn best_cloud(scales: [TypeScale], terms: [Term], area: Area) -> Cloud {
+  require not scales.is_empty()
+  proved require is_most_used_first(terms)
+
+  claim is_well_laid_out(result, terms, area) and scales.has(result.scale)
+  claim result.draws_most_used() or none_draws_most_used(scales, terms, area)
+
+  var best = lay_out_at(scales[0], terms, area)
+  for at in 1..scales.size {
+    invariant is_well_laid_out(best, terms, area) and scales.has(best.scale)
+    invariant best.draws_most_used() or none_draws_most_used(scales[..at], terms, area)
+
+    if best.placements.all(placement => placement.spot is not none) { break }
+    cloud = lay_out_at(scales[at], terms, area)
     if merit(cloud) > merit(best) { best = cloud }
-  }
-
-  if best.shows_first() { return best }
-
-  // Those steps may have missed every size that draws it. Smaller type doesn't always help, since
-  // the axis grows as rare terms drop out.
-  for top_size in reverse smallest_top_size..largest_size + 1 {
-    invariant may_be_chosen(best, terms, area, largest_size)
-    invariant best.shows_first() or every tried in top_size..=largest_size {
-      if lay_out_at(TypeScale { top_reviews, top_size: tried }, terms, area) returns cloud {
-        not cloud.shows_first()
-      }
-    }
-
-    scale = TypeScale { top_reviews, top_size }
-    if not may_show_first(scale, terms, area) { continue }
-    cloud = lay_out_at(scale, terms, area)
-    if cloud.shows_first() and merit(cloud) > merit(best) { best = cloud }
   }
 
   best
 }
 
-// Whether the first term can be moved inside the area. This is much quicker than packing them all.
-fn may_show_first(scale: TypeScale, terms: [Term], area: Area) -> Bool {
+spec fn none_draws_most_used(scales: [TypeScale], terms: [Term], area: Area) -> Bool {
+  every scale in scales {
+    if lay_out_at(scale, terms, area) returns cloud { not cloud.draws_most_used() }
+  }
+}
+
+// Whether the most used term can be moved inside the area. This is much quicker than packing.
+fn is_worth_packing(scale: TypeScale, terms: [Term], area: Area) -> Bool {
   sized = with_sizes(terms, scale)
   first = sized.first() else return false
   shape = shape_of(first, fit_axis(legible_of(sized), area))
   max(shape.x.abs() - area.max_drift, 0) + shape.half_width <= area.half_width
 }
 
-fn merit(cloud: Cloud) -> (Bool, Int) { (cloud.shows_first(), reviews_shown(cloud)) }
+// Drawing the most used term comes before showing the most reviews.
+fn merit(cloud: Cloud) -> (Bool, Int) { (cloud.draws_most_used(), reviews_shown(cloud)) }
 
 fn reviews_shown(cloud: Cloud) -> Int {
   cloud.placements.sum(placement => if placement.spot is none {
@@ -233,12 +268,8 @@ fn lay_out_at(scale: TypeScale, terms: [Term], area: Area) -> Cloud {
   proved require is_most_used_first(terms)
 
   claim result.scale == scale
-  claim is_sound(result, terms, area)
-  claim keeps_order_of_sizes(result.placements)
-  claim shows_what_fits(result, area)
-  claim has_fair_axis(result, area)
-  claim draws_first_term(result, area)
-  claim if result.shows_first() { may_show_first(scale, terms, area) }
+  claim is_well_laid_out(result, terms, area)
+  claim if result.draws_most_used() { is_worth_packing(scale, terms, area) }
 
   sized = with_sizes(terms, scale)
   prove every i, placement in sized {
