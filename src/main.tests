@@ -1,32 +1,9 @@
 // These tests run the real main on a simulated machine.
 import shlex
 import server/scenarios { CommandResult, check_all_or_nothing, read_file, run_command, write_file }
-
-const few_reviews = """
-  group,review
-  admirers,"A warm story, warm and funny."
-  admirers,Warm. The plot is funny.
-  admirers,The story is warm.
-  doubters,A dull plot.
-  doubters,Dull dull dull. The story and the plot.
-  """
-
-const few_reviews_table = """
-  term   reviews  admirers  doubters    lean
-  plot         3         1         2   0.223
-  story        3         2         1  -0.059
-  warm         3         3         0  -0.375
-  dull         2         0         2   0.375
-  funny        2         2         0  -0.286
-
-  """
-
-fn with_tool(scene: fn()) {
-  scenarios.run(main, autostart: false, files: [("in.csv", few_reviews)], scene)
-}
-
-fn refusal(exit_code: u8, message: Str) -> CommandResult {
-  CommandResult { exit_code, stderr: "diffcloud: {message}\n" }
+import ./command {
+  few_reviews, few_reviews_table, may_counts, may_reviews, refusal, run_with_list, unused_warning,
+  ignore_warning, with_tool,
 }
 
 test "reviews come from a file or from standard input" with scenarios {
@@ -378,8 +355,6 @@ test "the top of a scale doesn't help to make a phrase, but other numbers do" wi
   })
 }
 
-fn warning(ignored: Str) -> Text { "--ignore \"{ignored}\" matches no term.\n" }
-
 test "an --ignore that matches no term is reported" with scenarios {
   input = """
     group,review
@@ -394,7 +369,7 @@ test "an --ignore that matches no term is reported" with scenarios {
 
     """
 
-  stderr = warning("The Salt Lantern")
+  stderr = ignore_warning("The Salt Lantern")
   with_tool(() => {
     expect run_command("--table --ignore 'The Salt Lantern' --ignore funny", input: input)
       == CommandResult { stdout, stderr }
@@ -421,7 +396,7 @@ fn ignoring(list: [Ignored]) -> Text {
 // A --min-reviews of 3 leaves out the rare term, and 4 leaves nothing to draw.
 test "an --ignore matches a term or is reported, never both" (list: [Ignored]) with scenarios {
   command = "in.csv {each("", "--table")} --min-reviews {each(3, 4)}"
-  warnings = list.filter(it => not it.is_term).map(it => warning(it.text)).join("")
+  warnings = list.filter(it => not it.is_term).map(it => ignore_warning(it.text)).join("")
   with_tool(() => {
     quiet = run_command("{command} {ignoring(list.filter(it => it.is_term))}")
     expect not quiet.stderr.contains("--ignore")
@@ -433,14 +408,14 @@ test "an --ignore matches a term or is reported, never both" (list: [Ignored]) w
 test "a word that's only used in a phrase matches no term" with scenarios {
   input = "group,review\nadmirers,Salt lantern\ndoubters,Salt lantern\n"
   with_tool(() => {
-    expect run_command("--table --ignore lantern", input: input).stderr == warning("lantern")
+    expect run_command("--table --ignore lantern", input: input).stderr == ignore_warning("lantern")
   })
 }
 
 test "a warning is one line, even if the --ignore isn't" with scenarios {
   with_tool(() => {
     expect run_command("in.csv --table --ignore 'salt\nlantern'").stderr
-      == warning(`salt\x0alantern`)
+      == ignore_warning(`salt\x0alantern`)
   })
 }
 
@@ -618,12 +593,6 @@ test "whatever fails, no part of a poster is left" with scenarios {
   with_tool(() => check_all_or_nothing("in.csv -o out.svg"))
 }
 
-// Runs the command on these reviews, with this list of terms.
-fn run_with_list(options: Str, list: [u8], input: Str = few_reviews) -> CommandResult {
-  write_file("terms.txt", list)
-  run_command("--terms terms.txt {options}", input: input)
-}
-
 test "an empty list changes nothing" with scenarios {
   options = each("", "--table", "--ignore plot --ignore sea", "--min-reviews 9")
   with_tool(() => {
@@ -644,7 +613,7 @@ test "an --ignore matches a listed term by any of its wordings" with scenarios {
   with_tool(() => {
     result = run_with_list("--table --ignore cosy --ignore 'not cosy'", "warm | cosy")
     expect result.stderr.lines().filter(line => line.starts_with("--ignore"))
-      == warning("not cosy").lines()
+      == ignore_warning("not cosy").lines()
     expect not result.stdout.contains("warm")
   })
 }
@@ -804,8 +773,6 @@ test "a wording crosses only its own punctuation" with scenarios {
   })
 }
 
-fn unused_warning(wording: Str) -> Text { "The wording \"{wording}\" matches no review.\n" }
-
 test "a line's wordings are joined, and one that's never counted is reported" with scenarios {
   list = "# For the window\n\n  Gorgeous | beautiful |beautifully \nWitty | funny\n"
   input = """
@@ -876,35 +843,9 @@ test "unused wordings change nothing else, and ignored or rare ones aren't unuse
   })
 }
 
-const may_reviews = """
-  group,review
-  admirers,"A slow burn. Warm, funny."
-  admirers,Warm. A slow burn.
-  admirers,Funny. Warm.
-  doubters,Too long. Not funny.
-  doubters,"Flat, too long."
-  doubters,Wasn't funny. Flat. Too long.
-
-  """
-
-const may_counts = """
-  term,reviews,admirers,doubters,lean
-  too long,3,0,3,0.429
-  warm,3,3,0,-0.429
-  flat,2,0,2,0.334
-  funny,2,2,0,-0.334
-  not funny,2,0,2,0.334
-  slow burn,2,2,0,-0.334
-
-  """
-
-fn with_may_reviews(scene: fn()) {
-  scenarios.run(main, autostart: false, files: [("reviews.csv", may_reviews)], scene)
-}
-
 test "the table is printed or saved as CSV" with scenarios {
   out = each("counts.csv", "counts.txt")
-  with_may_reviews(() => {
+  with_tool(() => {
     expect run_command("reviews.csv --table --csv") == CommandResult { stdout: may_counts }
     expect run_command("reviews.csv --table --csv -o {out}") == CommandResult {}
     expect read_file(out) == may_counts
@@ -913,7 +854,7 @@ test "the table is printed or saved as CSV" with scenarios {
 }
 
 test "the CSV follows the options that choose terms and sides" with scenarios {
-  with_may_reviews(() => {
+  with_tool(() => {
     expect run_command("reviews.csv --table --csv --left doubters --min-reviews 3 --ignore warm")
       == CommandResult { stdout: "term,reviews,doubters,admirers,lean\ntoo long,3,3,0,-0.429\n" }
     expect run_command("reviews.csv --table --csv --min-reviews 4")
@@ -959,7 +900,7 @@ test "the CSV is saved beside the same poster, under its name" with scenarios {
     ("may.", "may.csv"),
     (".may", ".may.csv"),
   )
-  with_may_reviews(() => {
+  with_tool(() => {
     for folder in ["window", "old.csv"] { write_file("{folder}/kept", "") }
     expect run_command("reviews.csv --out {out}") == drew_may and read_file(beside) is none
     expect run_command("reviews.csv --out {out} --csv") == drew_may
@@ -981,7 +922,7 @@ test "the saved CSV can be read as CSV" with scenarios {
 
     """
 
-  with_may_reviews(() => {
+  with_tool(() => {
     expect run_command("reviews.csv --out may.v2.svg --csv") == drew_may
     expect run_command(
       "may.v2.csv --table --group-column reviews --review-column term --min-reviews 1"
@@ -990,7 +931,7 @@ test "the saved CSV can be read as CSV" with scenarios {
 }
 
 test "the same command brings both files up to date" with scenarios {
-  with_may_reviews(() => {
+  with_tool(() => {
     expect run_command("reviews.csv -o may.svg --csv") == drew_may
     write_file("reviews.csv", few_reviews)
     expect run_command("reviews.csv -o may.svg --csv").exit_code == 0
@@ -1001,7 +942,7 @@ test "the same command brings both files up to date" with scenarios {
 
 test "a poster with --csv needs an --out that doesn't end in .csv" with scenarios {
   out = each("poster.csv", "poster.CSV", "poster.cSv", ".csv")
-  with_may_reviews(() => {
+  with_tool(() => {
     expect run_command("reviews.csv --csv") == refusal(2, "a poster with --csv needs an --out")
     expect run_command("reviews.csv --out {out} --csv")
       == refusal(2, "a poster with --csv needs an --out that doesn't end in .csv")
@@ -1011,7 +952,7 @@ test "a poster with --csv needs an --out that doesn't end in .csv" with scenario
 }
 
 test "with no terms to draw, neither file is written" with scenarios {
-  with_may_reviews(() => {
+  with_tool(() => {
     expect run_command("reviews.csv -o may.svg --csv --min-reviews 4")
       == refusal(1, "there are no terms to draw with --min-reviews 4")
     expect read_file("may.svg") is none and read_file("may.csv") is none
@@ -1020,7 +961,7 @@ test "with no terms to draw, neither file is written" with scenarios {
 
 test "the CSV doesn't overwrite the reviews or the list, and then no poster is saved"
     with scenarios {
-  with_may_reviews(() => {
+  with_tool(() => {
     write_file("list.csv", "warm")
     expect run_command("reviews.csv -o {each("reviews.svg", "./reviews")} --csv")
       == refusal(2, "the .csv file beside --out is the file of reviews")
@@ -1037,7 +978,7 @@ test "the CSV doesn't overwrite the reviews or the list, and then no poster is s
 }
 
 test "a poster or a CSV that can't be saved is reported" with scenarios {
-  with_may_reviews(() => {
+  with_tool(() => {
     for folder in ["a.svg", "b.csv"] { write_file("{folder}/kept", "") }
     expect run_command("reviews.csv -o a.svg --csv").exit_code == 3 and read_file("a.csv") is none
     expect run_command("reviews.csv -o . --csv") == refusal(3, "--out isn't the name of a file")
@@ -1051,7 +992,7 @@ test "a poster or a CSV that can't be saved is reported" with scenarios {
 
 test "the same command brings an earlier CSV up to date from piped reviews too" with scenarios {
   command = each("-o may.svg --csv", "-o may.csv --table --csv")
-  with_may_reviews(() => {
+  with_tool(() => {
     expect run_command(command, input: few_reviews).exit_code == 0
     expect run_command(command, input: may_reviews).exit_code == 0
     expect read_file("may.csv") == may_counts
@@ -1059,7 +1000,7 @@ test "the same command brings an earlier CSV up to date from piped reviews too" 
 }
 
 test "without --csv, piped reviews don't replace an earlier CSV" with scenarios {
-  with_may_reviews(() => {
+  with_tool(() => {
     write_file("may.csv", may_counts)
     expect run_command("-o may.csv {each("", "--table")}", input: few_reviews).exit_code == 2
     expect read_file("may.csv") == may_counts
@@ -1071,7 +1012,7 @@ test "an earlier CSV isn't overwritten if it's piped in as the reviews" with sce
   (group_column, piped) =
     each(("reviews", may_counts), ("lean", may_counts.lines()[..3].join("\n")))
   options = "--group-column {group_column} --review-column term --min-reviews 1 --csv"
-  with_may_reviews(() => {
+  with_tool(() => {
     write_file("may.csv", may_counts)
     expect run_command(
       "{options} {each("-o may.svg", "-o may.csv --table")}",
@@ -1089,7 +1030,7 @@ test "piped reviews don't replace a file that's only like an earlier CSV" with s
     "{may_counts}{few_reviews}",
     "{may_counts}\"unclosed",
   )
-  with_may_reviews(() => {
+  with_tool(() => {
     write_file("may.csv", kept)
     expect run_command("-o may.svg --csv", input: few_reviews).exit_code == 2
     expect read_file("may.csv") == kept and read_file("may.svg") is none
@@ -1126,7 +1067,7 @@ test "--csv has the table's rows, and leaves the poster alone" (left: Reviews, r
 }
 
 test "whatever fails, each file is whole, and success means that both were saved" with scenarios {
-  with_may_reviews(() => {
+  with_tool(() => {
     poster = run_command("reviews.csv").stdout
     expect run_command("-o may.svg --csv", input: few_reviews).exit_code == 0
     (old_poster, old_counts) = (read_file("may.svg"), read_file("may.csv"))
@@ -1141,7 +1082,7 @@ test "whatever fails, each file is whole, and success means that both were saved
 }
 
 test "the original isn't replaced when the run is given a copy of the reviews" with scenarios {
-  with_may_reviews(() => {
+  with_tool(() => {
     for name in ["may.csv", "may-utf8.csv"] { write_file(name, may_reviews) }
     result = run_command("may-utf8.csv --out may.svg --csv")
     expect result.exit_code == 2 and result.stderr.contains("--out")
@@ -1406,7 +1347,7 @@ test "a refused --out is reported after the warnings, and before the CSV beside 
     write_file("in.txt", "Order more copies.\n")
     refused = refusal(2, "--out {may_be_original}")
     expect run_command("in.csv -o in.txt --csv --ignore sea")
-      == CommandResult { ..refused, stderr: warning("sea") + refused.stderr }
+      == CommandResult { ..refused, stderr: ignore_warning("sea") + refused.stderr }
   })
 }
 

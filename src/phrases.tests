@@ -1,6 +1,7 @@
 // Compares the counts with a slow, plain model of NOTES.md's rules for phrases, negations and the
 // list of terms. The model shares no code with the program.
 import random
+import ./counting { list_of }
 import ./term_list
 import ./terms
 
@@ -199,9 +200,7 @@ fn list_text(list: [Line]) -> Text {
   list.map(line => line.map(wording => typed(wording)).join(" | ")).join("\n")
 }
 
-fn parsed(list: [Line]) -> term_list.TermList {
-  term_list.parse(list_text(list)) catch problem { panic("{problem.message()}") }
-}
+fn parsed(list: [Line]) -> term_list.TermList { list_of(list_text(list)) }
 
 fn count(drafts: [Draft], list: [Line]) -> List<terms.Term> {
   reviews = drafts.map(draft => draft.map(clause => typed(clause)).join(". "))

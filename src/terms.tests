@@ -1,7 +1,4 @@
-// Returns each term with its left and right counts.
-fn counted(left: [Text], right: [Text]) -> Text {
-  count(left, right).map(term => "{term.label} {term.left}:{term.right}").join(", ")
-}
+import ./counting { counted, list_of, listed }
 
 test "a review counts once per term" {
   expect counted(["Dull, dull, DULL.", "The plot is dull"], ["What a plot!"])
@@ -492,14 +489,6 @@ test "nor does any other word" {
   expect words.split(word).map(it => it.spelling) == [word]
 }
 
-// Returns each term with its counts, for a list of terms.
-fn listed(list: Str, left: [Text], right: [Text], ignored: [Text] = []) -> Text {
-  parsed = term_list.parse(list) catch problem { panic("{problem.message()}") }
-  select(count(left, right, parsed), 1, ignored, parsed)
-    .map(term => "{term.label} {term.left}:{term.right}")
-    .join(", ")
-}
-
 test "a line's wordings are one term, shown as the first is typed" {
   expect listed("So LOVELY! | beautiful | gorgeous", ["Beautiful. Gorgeous."], ["Gorgeous"])
     == "So LOVELY! 1:1"
@@ -659,7 +648,7 @@ test "a negated wording crosses its own punctuation" {
 }
 
 fn unused(list: Str, review: Text) -> List<Text> {
-  parsed = term_list.parse(list) catch problem { panic("{problem.message()}") }
+  parsed = list_of(list)
   unused_wordings(count([review], ["."], parsed), parsed)
 }
 
@@ -720,12 +709,7 @@ fn possessive_counts(
   right: Possessives,
   has_list: Bool,
 ) -> Set<(Size, Size, Text)> {
-  list = term_list.parse(
-    if has_list { "Zest | {right[0].text(owner)}" } else { "" }
-  ) catch problem {
-    panic("{problem.message()}")
-  }
-
+  list = list_of(if has_list { "Zest | {right[0].text(owner)}" } else { "" })
   terms = count(left.map(it => it.text(owner)), right.map(it => it.text(owner)), list)
   Set.of(select(terms, 1, [left[0].text(owner)], list).map(it => (it.left, it.right, it.key)))
 }
