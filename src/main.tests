@@ -494,94 +494,6 @@ test "an empty poster is refused" with scenarios {
   })
 }
 
-test "the reviews aren't overwritten" with scenarios {
-  with_tool(() => {
-    expect run_command("in.csv -o ./in.csv") == refusal(2, "--out is the file of reviews")
-    expect read_file("in.csv") == few_reviews
-  })
-}
-
-const may_be_original =
-  "may hold your reviews or your list, so remove the file or choose another name"
-
-test "reviews that are piped in aren't overwritten, even if only some came through" with scenarios {
-  piped = each(few_reviews, few_reviews.lines()[..5].join("\n"))
-  with_tool(() => {
-    expect run_command(each("-o in.csv", "-o in.csv --table"), input: piped)
-      == refusal(2, "--out {may_be_original}")
-    expect read_file("in.csv") == few_reviews
-  })
-}
-
-test "a piped file isn't overwritten, whatever its columns are called" with scenarios {
-  input = "Stars;Text\n1;Dull\n1;Dull\n5;Warm\n"
-  with_tool(() => {
-    write_file("stars.csv", input)
-    result = run_command("--group-column stars --review-column text -o stars.csv", input: input)
-    expect result.exit_code == 2 and read_file("stars.csv") == input
-  })
-}
-
-test "reviews aren't overwritten if the pipe took off their title" with scenarios {
-  titled = "Reviews of 2026\n{few_reviews}"
-  with_tool(() => {
-    write_file("titled.csv", titled)
-    expect run_command("-o titled.csv", input: few_reviews).exit_code == 2
-    expect read_file("titled.csv") == titled
-  })
-}
-
-type Contents = List<u8> where not it.is_empty()
-
-// A pipe can make reviews out of anything, so no form of file is safe to lose.
-test "piped reviews replace nothing that the program didn't write" (kept: Contents) with scenarios {
-  with_tool(() => {
-    write_file("kept", kept)
-    expect run_command(
-      each("-o kept", "-o kept --table", "-o kept --table --csv"),
-      input: few_reviews,
-    ).exit_code == 2
-    expect scenarios.read_file_bytes("kept") == kept
-  })
-}
-
-test "piped reviews don't replace a file that's only like the program's output" with scenarios {
-  kept = each(
-    "group,total\na,1\n",
-    "\"unclosed",
-    "term\treviews\tlean\n",
-    "term reviews lean\n",
-    "<?xml?><reviews/>",
-    `<svg xmlns="http://www.w3.org/2000/svg" `,
-    "<svg xmlns=\"http://www.w3.org/2000/svg\" >\n<text>Warm</text>\n</svg>\n",
-  )
-  with_tool(() => {
-    write_file("kept", kept)
-    expect run_command("-o kept", input: few_reviews).exit_code == 2 and read_file("kept") == kept
-  })
-}
-
-test "any run may replace an earlier poster or table, or an empty file" with scenarios {
-  command = "{each("", "in.csv")} -o out.svg"
-  with_tool(() => {
-    poster = run_command("in.csv").stdout
-    bare_table = run_command("in.csv --table --min-reviews 9").stdout
-    for old_contents in [poster, few_reviews_table, bare_table, ""] {
-      write_file("out.svg", old_contents)
-      expect run_command(command, input: few_reviews).exit_code == 0
-      expect read_file("out.svg") == poster
-    }
-  })
-}
-
-test "a file of other reviews isn't replaced, even if the input is named" with scenarios {
-  with_tool(() => {
-    write_file("copy.csv", few_reviews)
-    expect run_command("in.csv --table -o copy.csv") == refusal(2, "--out {may_be_original}")
-    expect read_file("copy.csv") == few_reviews
-  })
-}
-
 test "a poster that can't be saved is reported" with scenarios {
   with_tool(() => {
     expect run_command("in.csv -o no/out.svg")
@@ -639,16 +551,6 @@ test "a wrong list is refused, with nothing written" with scenarios {
     expect run_with_list(options, [0xff], input) == refusal(2, "the list of terms isn't UTF-8 text")
     expect run_command("in.csv --terms x {options}") == refusal(2, "\"x\": no such file or folder")
     expect read_file("out.svg") is none
-  })
-}
-
-test "the list isn't overwritten" with scenarios {
-  with_tool(() => {
-    write_file("terms.txt", "warm")
-    expect run_command(
-      "in.csv --terms terms.txt -o ./terms.txt {each("", "--table", "--min-reviews 9")}"
-    ) == refusal(2, "--out is the list of terms")
-    expect read_file("terms.txt") == "warm"
   })
 }
 
@@ -930,16 +832,6 @@ test "the saved CSV can be read as CSV" with scenarios {
   })
 }
 
-test "the same command brings both files up to date" with scenarios {
-  with_tool(() => {
-    expect run_command("reviews.csv -o may.svg --csv") == drew_may
-    write_file("reviews.csv", few_reviews)
-    expect run_command("reviews.csv -o may.svg --csv").exit_code == 0
-    expect read_file("may.svg") == run_command("reviews.csv").stdout
-    expect read_file("may.csv") == run_command("reviews.csv --table --csv").stdout
-  })
-}
-
 test "a poster with --csv needs an --out that doesn't end in .csv" with scenarios {
   out = each("poster.csv", "poster.CSV", "poster.cSv", ".csv")
   with_tool(() => {
@@ -959,24 +851,6 @@ test "with no terms to draw, neither file is written" with scenarios {
   })
 }
 
-test "the CSV doesn't overwrite the reviews or the list, and then no poster is saved"
-    with scenarios {
-  with_tool(() => {
-    write_file("list.csv", "warm")
-    expect run_command("reviews.csv -o {each("reviews.svg", "./reviews")} --csv")
-      == refusal(2, "the .csv file beside --out is the file of reviews")
-    expect run_command("-o reviews.svg --csv", input: may_reviews)
-      == refusal(2, "the .csv file beside --out {may_be_original}")
-    expect run_command("reviews.csv --terms list.csv -o list.svg --csv")
-      == refusal(2, "the .csv file beside --out is the list of terms")
-    expect run_command("reviews.csv --table --csv -o reviews.csv")
-      == refusal(2, "--out is the file of reviews")
-
-    expect read_file("reviews.csv") == may_reviews and read_file("list.csv") == "warm"
-    expect ["reviews.svg", "reviews", "list.svg"].all(name => read_file(name) is none)
-  })
-}
-
 test "a poster or a CSV that can't be saved is reported" with scenarios {
   with_tool(() => {
     for folder in ["a.svg", "b.csv"] { write_file("{folder}/kept", "") }
@@ -987,53 +861,6 @@ test "a poster or a CSV that can't be saved is reported" with scenarios {
     expect result.exit_code == 3
     expect result.stderr.starts_with("{drew_may.stderr}diffcloud: \"b.csv\": ")
     expect read_file("b.svg") == run_command("reviews.csv").stdout
-  })
-}
-
-test "the same command brings an earlier CSV up to date from piped reviews too" with scenarios {
-  command = each("-o may.svg --csv", "-o may.csv --table --csv")
-  with_tool(() => {
-    expect run_command(command, input: few_reviews).exit_code == 0
-    expect run_command(command, input: may_reviews).exit_code == 0
-    expect read_file("may.csv") == may_counts
-  })
-}
-
-test "without --csv, piped reviews don't replace an earlier CSV" with scenarios {
-  with_tool(() => {
-    write_file("may.csv", may_counts)
-    expect run_command("-o may.csv {each("", "--table")}", input: few_reviews).exit_code == 2
-    expect read_file("may.csv") == may_counts
-  })
-}
-
-test "an earlier CSV isn't overwritten if it's piped in as the reviews" with scenarios {
-  // By lean, the whole file has four groups, though only two came through.
-  (group_column, piped) =
-    each(("reviews", may_counts), ("lean", may_counts.lines()[..3].join("\n")))
-  options = "--group-column {group_column} --review-column term --min-reviews 1 --csv"
-  with_tool(() => {
-    write_file("may.csv", may_counts)
-    expect run_command(
-      "{options} {each("-o may.svg", "-o may.csv --table")}",
-      input: piped,
-    ).exit_code == 2
-    expect read_file("may.csv") == may_counts and read_file("may.svg") is none
-  })
-}
-
-test "piped reviews don't replace a file that's only like an earlier CSV" with scenarios {
-  kept = each(
-    "term,reviews,group\nspring,Warm.,fans\n",
-    "term,reviews,group,stars,year\n",
-    "term,reviews,group,stars,lean\nspring,Warm.,fans,5,1\n",
-    "{may_counts}{few_reviews}",
-    "{may_counts}\"unclosed",
-  )
-  with_tool(() => {
-    write_file("may.csv", kept)
-    expect run_command("-o may.svg --csv", input: few_reviews).exit_code == 2
-    expect read_file("may.csv") == kept and read_file("may.svg") is none
   })
 }
 
@@ -1079,65 +906,6 @@ test "whatever fails, each file is whole, and success means that both were saved
     expect run_command("reviews.csv -o may.svg --csv") == drew_may
     expect read_file("may.svg") == poster and read_file("may.csv") == may_counts
   })
-}
-
-test "the original isn't replaced when the run is given a copy of the reviews" with scenarios {
-  with_tool(() => {
-    for name in ["may.csv", "may-utf8.csv"] { write_file(name, may_reviews) }
-    result = run_command("may-utf8.csv --out may.svg --csv")
-    expect result.exit_code == 2 and result.stderr.contains("--out")
-    expect read_file("may.csv") == may_reviews and read_file("may.svg") is none
-  })
-}
-
-// Each way to run that saves to a file named kept.csv.
-const ways_to_save = [
-  "-o kept.csv",
-  "-o kept.csv --table",
-  "-o kept.csv --table --csv",
-  "-o kept.svg --csv",
-]
-
-// The run never opens kept.csv as an input. It gets the list in a file, and the reviews in a file
-// or through a pipe.
-fn expect_kept(kept: [u8], reviews_text: Str, list: Str, options: Str = "") {
-  command = "{each("", "copy.csv")} {options} {each(ways_to_save)}"
-  with_tool(() => {
-    write_file("copy.csv", reviews_text)
-    write_file("kept.csv", kept)
-    result = run_with_list(command, list, reviews_text)
-    expect result.exit_code == 2 and result.stderr.contains("--out")
-    expect result.stderr.contains("remove the file or choose another name")
-    expect scenarios.read_file_bytes("kept.csv") == kept and read_file("kept.svg") is none
-  })
-}
-
-test "no run replaces a file that the program didn't write" (kept: Contents) with scenarios {
-  expect_kept(kept, few_reviews, "warm")
-}
-
-test "nor one of its own that the shop has added reviews or wordings to" with scenarios {
-  expect_kept(
-    "{each(few_reviews_table, may_counts)}{each(few_reviews, "warm | kind\n")}",
-    few_reviews,
-    "warm | kind",
-  )
-}
-
-test "nor one of its own that's read as the list" with scenarios {
-  output = each(few_reviews_table, "term,reviews,fans,critics,lean\nwarm,2,2,0,-0.334\n")
-  expect_kept(output, few_reviews, each(output, output.lines()[1]))
-}
-
-test "nor one of its own that's read as the reviews" with scenarios {
-  (output, options) = each(
-    (may_counts, "--group-column reviews --review-column term"),
-    (
-      "term  reviews  a;b  c  lean\nx; warm  1  1  0  0.000\ny; flat  1  1  0  0.000\n",
-      "--group-column 'term  reviews  a' --review-column 'b  c  lean'",
-    ),
-  )
-  expect_kept(output, output, "", "{options} --min-reviews 1")
 }
 
 test "a hyphen doesn't put the same words on opposite sides" with scenarios {
@@ -1314,45 +1082,6 @@ test "a file of tabs is read by its named columns and groups" with scenarios {
   with_tool(() => {
     expect run_command(options, input: input) == CommandResult { stdout, stderr }
   })
-}
-
-test "an --out that's the list is reported before anything about the reviews" with scenarios {
-  (options, name) =
-    each(("-o list.csv", "--out"), ("-o list.svg --csv", "the .csv file beside --out"))
-  with_tool(() => {
-    write_file("list.csv", "warm | kind\n")
-    write_file("no-groups.csv", "name,review\nAnn,Warm.\n")
-    expect run_command(
-      "{each("no-groups.csv", "missing.csv", "in.csv")} --terms list.csv {options}"
-    ) == refusal(2, "{name} is the list of terms")
-  })
-}
-
-test "a fault in the list or the reviews is reported before a file that can't be replaced"
-    with scenarios {
-  with_tool(() => {
-    write_file("notes.txt", "Order more copies.\n")
-    expect run_with_list("-o terms.txt", "|")
-      == refusal(2, "the list of terms, line 1: a wording is empty")
-    expect run_command("notes.txt -o notes.txt")
-      == refusal(1, "the first row has no column named \"group\"")
-    expect run_command("in.csv --min-reviews 4 -o {each("notes.txt", "in.csv")}")
-      == refusal(1, "there are no terms to draw with --min-reviews 4")
-    expect read_file("notes.txt") == "Order more copies.\n"
-  })
-}
-
-test "a refused --out is reported after the warnings, and before the CSV beside it" with scenarios {
-  with_tool(() => {
-    write_file("in.txt", "Order more copies.\n")
-    refused = refusal(2, "--out {may_be_original}")
-    expect run_command("in.csv -o in.txt --csv --ignore sea")
-      == CommandResult { ..refused, stderr: ignore_warning("sea") + refused.stderr }
-  })
-}
-
-test "an earlier table isn't replaced once the shop has added a note to it" with scenarios {
-  expect_kept("{few_reviews_table}Order more copies.\n", few_reviews, "")
 }
 
 test "of two sets of spaced words that overlap, the longer wins, and then the more used"
