@@ -1,8 +1,7 @@
 // The command as a whole: what it reads, what it prints and what it refuses.
-import shlex
 import server/scenarios { CommandResult, check_all_or_nothing, read_file, run_command }
 import ./command {
-  few_reviews, few_reviews_table, ignore_warning, refusal, run_with_list, unused_warning, with_tool,
+  few_reviews, few_reviews_table, refusal, run_with_list, unused_warning, with_tool,
 }
 
 test "reviews come from a file or from standard input" with scenarios {
@@ -17,13 +16,6 @@ test "terms that too few reviews use are left out" with scenarios {
     expect run_command("in.csv --table --min-reviews 3").stdout.lines()
       == few_reviews_table.lines()[..4]
     expect run_command("in.csv --min-reviews 0").exit_code == 2
-  })
-}
-
-test "ignored terms are left out" with scenarios {
-  with_tool(() => {
-    result = run_command("in.csv --table --ignore stories --ignore warm")
-    expect result.stdout.lines().map(line => line.cut(' ').0) == ["term", "plot", "dull", "funny"]
   })
 }
 
@@ -149,29 +141,6 @@ test "a negation doesn't reach past other words" with scenarios {
 
   with_tool(() => {
     expect run_command("--table --min-reviews 1", input: input) == CommandResult { stdout }
-  })
-}
-
-test "ignoring a negated term drops all of its wordings" with scenarios {
-  input = """
-    group,review
-    admirers,Funny.
-    admirers,Funny. Warm.
-    doubters,I didn't find it funny.
-    doubters,Hardly funny. Hardly warm.
-    """
-
-  stdout = """
-    term         reviews  admirers  doubters    lean
-    funny              2         2         0  -0.334
-    hardly warm        1         0         1   0.200
-    warm               1         1         0  -0.200
-
-    """
-
-  with_tool(() => {
-    expect run_command("--table --min-reviews 1 --ignore 'not funny'", input: input)
-      == CommandResult { stdout }
   })
 }
 
@@ -354,70 +323,6 @@ test "the top of a scale doesn't help to make a phrase, but other numbers do" wi
   })
 }
 
-test "an --ignore that matches no term is reported" with scenarios {
-  input = """
-    group,review
-    admirers,The Salt Lantern is funny.
-    admirers,I loved The Salt Lantern. Funny.
-    doubters,The Salt Lantern is flat.
-    """
-
-  stdout = """
-    term          reviews  admirers  doubters   lean
-    salt lantern        3         2         1  0.000
-
-    """
-
-  stderr = ignore_warning("The Salt Lantern")
-  with_tool(() => {
-    expect run_command("--table --ignore 'The Salt Lantern' --ignore funny", input: input)
-      == CommandResult { stdout, stderr }
-  })
-}
-
-// What may be given to --ignore, and whether it's a term of `few_reviews`.
-table Ignored | text: Str   | is_term: Bool {
-  common      | "plot"      | true
-  variant     | "PLOTS"     | true
-  rare        | "funny"     | true
-  unused      | "sea"       | false
-  negated     | "not warm"  | false
-  with_filler | "The story" | false
-  small_word  | "the"       | false
-  no_word     | "?"         | false
-  empty       | ""          | false
-}
-
-fn ignoring(list: [Ignored]) -> Text {
-  shlex.join(list.flat_map(ignored => ["--ignore", ignored.text]))
-}
-
-// A --min-reviews of 3 leaves out the rare term, and 4 leaves nothing to draw.
-test "an --ignore matches a term or is reported, never both" (list: [Ignored]) with scenarios {
-  command = "in.csv {each("", "--table")} --min-reviews {each(3, 4)}"
-  warnings = list.filter(it => not it.is_term).map(it => ignore_warning(it.text)).join("")
-  with_tool(() => {
-    quiet = run_command("{command} {ignoring(list.filter(it => it.is_term))}")
-    expect not quiet.stderr.contains("--ignore")
-    expect run_command("{command} {ignoring(list)}")
-      == CommandResult { ..quiet, stderr: warnings + quiet.stderr }
-  })
-}
-
-test "a word that's only used in a phrase matches no term" with scenarios {
-  input = "group,review\nadmirers,Salt lantern\ndoubters,Salt lantern\n"
-  with_tool(() => {
-    expect run_command("--table --ignore lantern", input: input).stderr == ignore_warning("lantern")
-  })
-}
-
-test "a warning is one line, even if the --ignore isn't" with scenarios {
-  with_tool(() => {
-    expect run_command("in.csv --table --ignore 'salt\nlantern'").stderr
-      == ignore_warning(`salt\x0alantern`)
-  })
-}
-
 // A thorough run damages this sample, so it has a little of everything.
 test "a spreadsheet of untidy reviews makes a poster" with scenarios {
   input = [
@@ -517,15 +422,6 @@ test "a listed term is drawn as it's typed, and needs only the joined count" wit
     result = run_with_list("", "Wit & <Humour> | witty | droll", input)
     expect result.stdout.contains(">Wit &amp; &lt;Humour&gt;</text>")
     expect result.stderr.ends_with("Drew 1 of 1 term.\n")
-  })
-}
-
-test "an --ignore matches a listed term by any of its wordings" with scenarios {
-  with_tool(() => {
-    result = run_with_list("--table --ignore cosy --ignore 'not cosy'", "warm | cosy")
-    expect result.stderr.lines().filter(line => line.starts_with("--ignore"))
-      == ignore_warning("not cosy").lines()
-    expect not result.stdout.contains("warm")
   })
 }
 

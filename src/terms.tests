@@ -1,4 +1,5 @@
 import ./counting { counted, list_of, listed }
+import ./denials { Denial, Passed, Subject }
 
 test "a review counts once per term" {
   expect counted(["Dull, dull, DULL.", "The plot is dull"], ["What a plot!"])
@@ -258,12 +259,6 @@ test "a negation crosses any kind of space" {
   expect counted(["Not{space}funny"], ["."]) == "not funny 1:0"
 }
 
-test "ignoring a word drops its variants, but not a phrase that has it" {
-  terms = count(["Books. Book club. Plot twist", "Not funny"], ["Book club. Plot twist. Sea"])
-  kept = select(terms, 1, ["BOOK", "plot-twists", "isn't funny", "?"])
-  expect kept.map(term => term.label) == ["book club", "sea"]
-}
-
 // There are only a few, so that they repeat and form phrases.
 table Token | text: Str {
   slow      | " slow"
@@ -305,67 +300,6 @@ test "each occurrence of a word is in exactly one term" (drafts: [List<Token>]) 
   }
 }
 
-// The words in these two tables come from the owner's rule, and not from english.stet.
-table Negation | text: Str {
-  plain        | "not"
-  no           | "no"
-  not_ever     | "never"
-  cannot       | "cannot"
-  contracted   | "didn't"
-  neither      | "neither"
-  nor          | "nor"
-  hardly       | "hardly"
-}
-
-table Passed   | text: Str {
-  a            | "a"
-  all          | "all"
-  an           | "an"
-  any          | "any"
-  as_word      | "as"
-  at           | "at"
-  even         | "even"
-  feel         | "feel"
-  much         | "much"
-  my           | "my"
-  particularly | "particularly"
-  quite        | "quite"
-  really       | "really"
-  seem         | "seem"
-  so           | "so"
-  that         | "that"
-  the          | "the"
-  too          | "too"
-  very         | "very"
-  find_it      | "find it"
-  find_this    | "find this"
-  find_them    | "find them"
-  found_it     | "found it"
-  found_this   | "found this"
-  found_them   | "found them"
-}
-
-data Denial { negation: Negation, passed: List<Passed> }
-
-fn Denial.text(self) -> Text {
-  ([@negation.text] + @passed.map(word => word.text)).join(" ")
-}
-
-// Another reviewer writes each of these with hyphens, which makes it a phrase.
-table Subject  | text: Str {
-  funny        | "funny"
-  page_turner  | "page turner"
-  cup_of_tea   | "cup of tea"
-  written      | "written"
-  well_written | "well written"
-  one_star     | "one star"
-  five_stars   | "five stars"
-  up_to_date   | "up to date"
-  found_family | "found family"
-}
-
-fn Subject.hyphenated(self) -> Text { @text.replace(" ", "-") }
-
 data Remark { denial: Denial?, subject: Subject, has_hyphens: Bool }
 
 fn Remark.text(self) -> Text {
@@ -393,21 +327,6 @@ test "a review counts once for just what it affirms and what it denies" (remarks
         == 1
     }
   }
-}
-
-test "ignoring one negation of a term drops them all" (said: Denial, ignored: Denial) {
-  subject = each(Subject.all)
-  terms = count([subject.hyphenated()], ["{said.text()} {subject.text}"])
-  kept = select(terms, 1, ["{ignored.text()} {subject.text}"])
-  expect kept.map(term => (term.label, term.right)) == [(subject.hyphenated(), 0)]
-}
-
-test "ignoring a negated term drops no other term" (said: Denial, ignored: Denial) {
-  subject = each(Subject.all)
-  terms = count([subject.hyphenated()], ["{said.text()} {subject.text}"])
-  others =
-    Subject.all.filter(other => other != subject).map(other => "{ignored.text()} {other.text}")
-  expect select(terms, 1, others) == terms
 }
 
 test "a negation is no term by itself" (denial: Denial) {
@@ -522,15 +441,6 @@ test "a negated wording counts for its own line, however it's negated" (a: Denia
 test "a line that begins with a negated wording is apart from another's negated term" {
   expect listed("funny | witty\nNot funny", ["Not witty"], ["Hardly funny"])
     == "Not funny 0:1, not witty 1:0"
-}
-
-test "ignoring any wording drops its term, and ignoring its negation drops the negated term" {
-  list = "Gorgeous | beautiful | lovely | not ugly"
-  praise: List<Text> = ["Beautiful", "Never ugly"]
-  doubt: List<Text> = ["Not gorgeous"]
-  expect listed(list, praise, doubt, [each("gorgeous", "LOVELY!", "hardly ugly")])
-    == "not gorgeous 0:1"
-  expect listed(list, praise, doubt, ["isn't very lovely"]) == "Gorgeous 2:0"
 }
 
 test "a wording of several words is kept whole, at any length, even in one review" {
