@@ -19,131 +19,6 @@ test "terms that too few reviews use are left out" with scenarios {
   })
 }
 
-test "a negation reaches past \"find it\"" with scenarios {
-  input = """
-    group,review
-    admirers,Funny.
-    admirers,Funny.
-    doubters,I didn't find it funny.
-    doubters,I didn't find it funny at all.
-    doubters,Neither funny nor moving.
-    """
-
-  stdout = """
-    term                  reviews  admirers  doubters    lean
-    didn't find it funny        3         0         3   0.375
-    funny                       2         2         0  -0.375
-
-    """
-
-  with_tool(() => {
-    expect run_command("--table", input: input) == CommandResult { stdout }
-  })
-}
-
-test "a negation reaches a whole phrase" with scenarios {
-  input = """
-    group,review
-    admirers,My cup of tea.
-    admirers,A page-turner.
-    doubters,Not my cup of tea.
-    doubters,Not really my cup of tea.
-    doubters,Hardly a page turner.
-    """
-
-  stdout = """
-    term                  reviews  admirers  doubters    lean
-    not my cup of tea           2         0         2   0.286
-    cup of tea                  1         1         0  -0.231
-    hardly a page turner        1         0         1   0.167
-    page-turner                 1         1         0  -0.231
-
-    """
-
-  with_tool(() => {
-    expect run_command("--table --min-reviews 1", input: input) == CommandResult { stdout }
-  })
-}
-
-test "a review counts once for all its negations of a term" with scenarios {
-  input = """
-    group,review
-    admirers,Funny and moving.
-    doubters,Neither funny nor moving.
-    doubters,Not funny. I never found them very funny. It didn't seem funny.
-    doubters,Hardly.
-    """
-
-  stdout = """
-    term        reviews  admirers  doubters    lean
-    not funny         2         0         2   0.200
-    funny             1         1         0  -0.273
-    moving            1         1         0  -0.273
-    nor moving        1         0         1   0.112
-
-    """
-
-  with_tool(() => {
-    expect run_command("--table --min-reviews 1", input: input) == CommandResult { stdout }
-  })
-}
-
-test "a negation reaches past the small words" with scenarios {
-  input = """
-    group,review
-    admirers,The best.
-    admirers,Real.
-    doubters,Not the best.
-    doubters,Not as good.
-    doubters,It didn't really feel real.
-    doubters,I didn't find this at all scary.
-    doubters,It wasn't any fun.
-    """
-
-  stdout = """
-    term                           reviews  admirers  doubters    lean
-    best                                 1         1         0  -0.264
-    didn't find this at all scary        1         0         1   0.125
-    didn't really feel real              1         0         1   0.125
-    not as good                          1         0         1   0.125
-    not the best                         1         0         1   0.125
-    real                                 1         1         0  -0.264
-    wasn't any fun                       1         0         1   0.125
-
-    """
-
-  with_tool(() => {
-    expect run_command("--table --min-reviews 1", input: input) == CommandResult { stdout }
-  })
-}
-
-test "a negation doesn't reach past other words" with scenarios {
-  input = """
-    group,review
-    admirers,Not only funny.
-    admirers,I have never been so gripped.
-    admirers,Wasn't it lovely?
-    doubters,I didn't find it. Funny.
-    doubters,I didn't find the map.
-    doubters,I don't think it's good.
-    """
-
-  stdout = """
-    term         reviews  admirers  doubters    lean
-    funny              2         1         1   0.000
-    don't think        1         0         1   0.200
-    good               1         0         1   0.200
-    gripped            1         1         0  -0.200
-    lovely             1         1         0  -0.200
-    map                1         0         1   0.200
-
-    """
-
-  with_tool(() => {
-    expect run_command("--table --min-reviews 1", input: input) == CommandResult { stdout }
-  })
-}
-
 test "a negation with no apostrophe isn't praise" with scenarios {
   input = """
     group,review

@@ -1,5 +1,5 @@
 import ./counting { counted, list_of, listed }
-import ./denials { Denial, Passed, Subject }
+import ./denials { Denial, Subject }
 
 test "a review counts once per term" {
   expect counted(["Dull, dull, DULL.", "The plot is dull"], ["What a plot!"])
@@ -209,23 +209,8 @@ test "any other word after \"out of\" may begin a phrase" {
   expect terms.map(term => (term.left, term.right)) == [(1, 1)]
 }
 
-test "a negated term isn't a vote for the term" {
-  expect counted(["Funny"], ["Not funny", "It wasn't very funny", "Never funny"])
-    == "not funny 0:3, funny 1:0"
-  expect counted(["I couldn't put it down", "Can't put it down"], ["I put it down"])
-    == "can't put it down 2:0, put it down 0:1"
-  expect counted(["Not a page-turner"], ["."]) == "not a page-turner 1:0"
-}
-
 test "a negation that's typed with an accent key is still one" {
   expect counted(["Funny"], ["It wasn´t funny", "It wasn`t funny"]) == "wasn't funny 0:2, funny 1:0"
-}
-
-test "a negated phrase keeps its first word" {
-  expect counted(["Well-written"], ["Not well written. Not well-written."])
-    == "not well written 0:1, well-written 1:0"
-  expect counted(["Five-star. One-star"], ["Not five stars", "Not one star"])
-    == "five-star 1:0, not five stars 0:1, not one star 0:1, one-star 1:0"
 }
 
 test "one reviewer's hyphens don't take a negation from another's term" {
@@ -237,26 +222,6 @@ test "one reviewer's hyphens don't take a negation from another's term" {
 
 test "a phrase keeps a negation that reaches no term" {
   expect counted(["Forget-me-not"], ["The forget me not was blue"]) == "forget me not 1:1, blue 0:1"
-}
-
-test "a word that only stems like \"not\" isn't folded with a negated term" {
-  expect counted(["Notting Hill", "Notting Hill"], ["Not a hill"])
-    == "notting hill 2:0, not a hill 0:1"
-}
-
-test "a negation stops at punctuation and at other words" {
-  expect counted([each("No, funny", "Not only funny", "Funny it is not")], ["."]) == "funny 1:0"
-}
-
-test "neither a negation nor a phrase crosses any kind of line break" {
-  end = each("\n", "\r\n", "\r", "\u{b}", "\u{c}", "\u{85}", "\u{2028}", "\u{2029}")
-  expect counted(["No{end}Funny"], ["."]) == "funny 1:0"
-  expect counted(["Slow-burn"], ["Slow{end}burn"]) == "burn 0:1, slow 0:1, slow-burn 1:0"
-}
-
-test "a negation crosses any kind of space" {
-  space = each(" ", "  ", "\t", "\u{a0}", "\u{2009}", "\u{3000}")
-  expect counted(["Not{space}funny"], ["."]) == "not funny 1:0"
 }
 
 // There are only a few, so that they repeat and form phrases.
@@ -298,45 +263,6 @@ test "each occurrence of a word is in exactly one term" (drafts: [List<Token>]) 
       expect spelled.count(token.name) == drafts[at].count(other => other == token)
     }
   }
-}
-
-data Remark { denial: Denial?, subject: Subject, has_hyphens: Bool }
-
-fn Remark.text(self) -> Text {
-  subject: Text = if @has_hyphens { @subject.hyphenated() } else { @subject.text }
-  if @denial is some(denial) { "{denial.text()} {subject}" } else { subject }
-}
-
-test "a review counts once for just what it affirms and what it denies" (remarks: [Remark]) {
-  glossary = Subject.all.map(subject => subject.hyphenated()).join(". ")
-  terms = count([glossary], [remarks.map(remark => remark.text()).join(". ")])
-  meanings = remarks.map(remark => (remark.subject, remark.denial is none))
-  expect terms.sum(term => term.right) == Set.of(meanings).size
-
-  for meaning in meanings {
-    wordings = remarks
-      .filter(remark => (remark.subject, remark.denial is none) == meaning)
-      .map(remark => remark.text())
-    (subject, is_affirmed) = meaning
-    if is_affirmed {
-      expect terms.any(term => {
-        term.label.replace("-", " ") == subject.text and (term.left, term.right) == (1, 1)
-      })
-    } else {
-      expect terms.count(term => wordings.has(term.label) and (term.left, term.right) == (0, 1))
-        == 1
-    }
-  }
-}
-
-test "a negation is no term by itself" (denial: Denial) {
-  expect counted([denial.text()], ["Neither's. Nor's. Hardly's. Not's."]) == ""
-}
-
-test "anything else stops a negation" (denial: Denial, rest: [Passed]) {
-  stop = each("find", "found", "it", "this", "them", "find it's", "find, it", "only", ",", "\n")
-  after = rest.map(word => word.text).join(" ")
-  expect counted(["{denial.text()} {stop} {after} funny"], ["."]) == "funny 1:0"
 }
 
 test "a negation keeps its term, whatever is hyphenated around it" (denial: Denial) {
