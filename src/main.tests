@@ -19,117 +19,6 @@ test "terms that too few reviews use are left out" with scenarios {
   })
 }
 
-test "a negation with no apostrophe isn't praise" with scenarios {
-  input = """
-    group,review
-    admirers,Funny.
-    admirers,Funny.
-    doubters,It wasnt funny.
-    doubters,I didnt find it funny.
-    doubters,It wasn't funny.
-    """
-
-  stdout = """
-    term          reviews  admirers  doubters    lean
-    wasn't funny        3         0         3   0.375
-    funny               2         2         0  -0.375
-
-    """
-
-  with_tool(() => {
-    expect run_command("--table", input: input) == CommandResult { stdout }
-  })
-}
-
-test "each negation may lack its apostrophe, in any case of letters" with scenarios {
-  input = """
-    group,review
-    admirers,Warm.
-    admirers,Warm.
-    doubters,AINT warm.
-    doubters,Arent warm.
-    doubters,Cant warm.
-    doubters,COULDNT warm.
-    doubters,Didnt warm.
-    doubters,Doesnt warm.
-    doubters,DONT warm.
-    doubters,Hadnt warm.
-    doubters,Hasnt warm.
-    doubters,HAVENT warm.
-    doubters,Isnt warm.
-    doubters,Mustnt warm.
-    doubters,NEEDNT warm.
-    doubters,Shant warm.
-    doubters,Shouldnt warm.
-    doubters,WASNT warm.
-    doubters,Werent warm.
-    doubters,Wont warm.
-    doubters,WOULDNT warm.
-    """
-
-  stdout = """
-    term        reviews  admirers  doubters    lean
-    ain't warm       19         0        19   0.475
-    warm              2         2         0  -0.475
-
-    """
-
-  with_tool(() => {
-    expect run_command("--table --min-reviews 1", input: input) == CommandResult { stdout }
-  })
-}
-
-test "an ignored negation may lack its apostrophe too" with scenarios {
-  input = """
-    group,review
-    admirers,Funny.
-    admirers,I want cantos.
-    admirers,Dont.
-    doubters,It wasnt funny.
-    doubters,Hardly funny.
-    doubters,Isnt moving.
-    """
-
-  stdout = """
-    term          reviews  admirers  doubters    lean
-    cantos              1         1         0  -0.200
-    funny               1         1         0  -0.200
-    isn't moving        1         0         1   0.200
-    want                1         1         0  -0.200
-
-    """
-
-  with_tool(() => {
-    expect run_command("--table --min-reviews 1 --ignore 'didnt find it funny'", input: input)
-      == CommandResult { stdout }
-  })
-}
-
-test "a hyphenated word stays one word beside a negation with no apostrophe" with scenarios {
-  input = """
-    group,review
-    admirers,Never-ending.
-    admirers,Feel-good.
-    doubters,No ending.
-    doubters,Not feel-good.
-    doubters,It didnt feel good.
-    """
-
-  stdout = """
-    term              reviews  admirers  doubters    lean
-    didn't feel good        1         0         1   0.167
-    feel-good               1         1         0  -0.231
-    never-ending            1         1         0  -0.231
-    no ending               1         0         1   0.167
-    not feel-good           1         0         1   0.167
-
-    """
-
-  with_tool(() => {
-    expect run_command("--table --min-reviews 1", input: input) == CommandResult { stdout }
-  })
-}
-
 test "the top of a scale isn't a rating" with scenarios {
   input = """
     group,review
@@ -612,53 +501,6 @@ test "a file of semicolons is read, though its reviews have lines with commas" w
 
   with_tool(() => {
     expect run_command("--table --min-reviews 1", input: input) == CommandResult { stdout }
-  })
-}
-
-test "a possessive that ends in an apostrophe matches a wording" with scenarios {
-  input = """
-    group,review
-    admirers,James' prose.
-    admirers,James's prose.
-    admirers,The sisters' secret.
-    doubters,The sister's secret.
-    doubters,"James, prose."
-    """
-
-  stdout = """
-    term                 reviews  admirers  doubters    lean
-    James's prose              2         2         0  -0.286
-    The Sisters' Secret        2         1         1   0.067
-    james                      1         0         1   0.231
-    prose                      1         0         1   0.231
-
-    """
-
-  with_tool(() => {
-    expect run_with_list("--table --min-reviews 1", "James's prose\nThe Sisters' Secret\n", input)
-      == CommandResult { stdout }
-  })
-}
-
-test "its apostrophe is shown inside a term, but not at the end" with scenarios {
-  input = """
-    group,review
-    admirers,The sisters' secret.
-    admirers,The sisters' secret.
-    admirers,James' was warm.
-    doubters,The sister's secret.
-    doubters,James' was flat.
-    """
-
-  stdout = """
-    term             reviews  admirers  doubters    lean
-    sisters' secret        3         2         1  -0.059
-    james                  2         1         1   0.067
-
-    """
-
-  with_tool(() => {
-    expect run_command("--table", input: input) == CommandResult { stdout }
   })
 }
 

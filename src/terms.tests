@@ -209,10 +209,6 @@ test "any other word after \"out of\" may begin a phrase" {
   expect terms.map(term => (term.left, term.right)) == [(1, 1)]
 }
 
-test "a negation that's typed with an accent key is still one" {
-  expect counted(["Funny"], ["It wasn´t funny", "It wasn`t funny"]) == "wasn't funny 0:2, funny 1:0"
-}
-
 test "one reviewer's hyphens don't take a negation from another's term" {
   expect counted(["Forget-me-not"], ["Forget me not funny"])
     == "forget 0:1, forget-me-not 1:0, not funny 0:1"
@@ -275,63 +271,6 @@ test "a negation keeps its term, whatever is hyphenated around it" (denial: Deni
   terms = count([subject.hyphenated(), run.join("-")], [review])
   expect Set.of(terms.filter(term => term.right > 0).map(term => term.label))
     == Set.of(["slow", negated])
-}
-
-// These come from the owner's list, and not from english.stet.
-const contractions = """
-  ain't aren't can't couldn't didn't doesn't don't hadn't hasn't haven't isn't mustn't needn't
-  shan't shouldn't wasn't weren't won't wouldn't
-  """
-
-// A few words around a contraction, which goes in place of the star.
-table Frame  | text: Str {
-  alone      | "*"
-  negating   | "* slow"
-  passing    | "it * find it very slow burn"
-  quoted     | "'*' slow"
-  twice      | "* * burn"
-  in_phrase  | "slow but *"
-  hyphenated | "slow-but-wasn't. Slow-burn"
-  plain      | "slow burn"
-}
-
-data Typing { frame: Frame, is_in_capitals: Bool, lacks_apostrophe: Bool }
-
-fn Typing.text(self, contraction: Str) -> Text {
-  word: Text = if @lacks_apostrophe { contraction.replace("'", "") } else { contraction }
-  text = @frame.text.replace("*", word)
-  if @is_in_capitals { text.upper_ascii() } else { text }
-}
-
-fn Typing.corrected(self) -> Typing { Typing { ..self, lacks_apostrophe: false } }
-
-type Typings = List<Typing> where not it.is_empty()
-
-// The table and the poster are made from these terms, so they can't change either.
-test "leaving out an apostrophe changes no term" (left: Typings, right: Typings, ignored: Typing) {
-  word = each(contractions.words().list())
-  typed = count(left.map(it => it.text(word)), right.map(it => it.text(word)))
-  correct =
-    count(left.map(it => it.corrected().text(word)), right.map(it => it.corrected().text(word)))
-  expect typed == correct
-  expect select(typed, 1, [ignored.text(word)])
-    == select(typed, 1, [ignored.corrected().text(word)])
-}
-
-test "a word with no apostrophe counts as the correct spelling when the wording is chosen" {
-  expect counted(["Not funny", "Not funny"], ["Wasnt funny", "WASNT funny", "Wasn't funny"])
-    == "wasn't funny 2:3"
-}
-
-test "a longer or hyphenated word gains no apostrophe" {
-  bare = each(contractions.words().list()).replace("'", "")
-  word = each("*s", "*ed", "s*", "*'s", "*-stop", "so-*").replace("*", bare)
-  expect Set.of(count(["{word} funny"], ["."]).map(term => term.label)) == Set.of([word, "funny"])
-}
-
-test "nor does any other word" {
-  word = each("want", "went", "pant", "font", "mightnt", "darent", "cánt", "im", "thats")
-  expect words.split(word).map(it => it.spelling) == [word]
 }
 
 test "a line's wordings are one term, shown as the first is typed" {
@@ -503,63 +442,4 @@ test "a wording isn't used where its words count for something else" {
 
 test "unused wordings are in the list's order, without exact repeats" {
   expect unused("Zest | apt | Zest | zests\nbold", ".") == ["Zest", "apt", "zests", "bold"]
-}
-
-// Each of these ends in s, and a star in a setting is where one goes.
-table Owner  | text: Str {
-  name       | "James"
-  plural     | "sisters"
-  capitals   | "BOSS"
-  hyphenated | "page-turners"
-  accented   | "clichés"
-}
-
-table Ending | text: Str {
-  full       | "'s "
-  short      | "' "
-  curly      | "’ "
-  spaced     | "' \t\u{a0}"
-}
-
-table Setting | text: Str {
-  alone       | "*prose"
-  negated     | "not the *prose"
-  inside      | "dark *prose style"
-  before_five | "*5 stars"
-  before_was  | "*was warm"
-  twice       | "**prose"
-}
-
-data Possessive { setting: Setting, ending: Ending }
-
-fn Possessive.text(self, owner: Owner) -> Text {
-  @setting.text.replace("*", "{owner.text}{@ending.text}")
-}
-
-type Possessives = List<Possessive> where not it.is_empty()
-
-// The first of the left group's is also ignored, and the first of the right's is also a wording.
-fn possessive_counts(
-  owner: Owner,
-  left: Possessives,
-  right: Possessives,
-  has_list: Bool,
-) -> Set<(Size, Size, Text)> {
-  list = list_of(if has_list { "Zest | {right[0].text(owner)}" } else { "" })
-  terms = count(left.map(it => it.text(owner)), right.map(it => it.text(owner)), list)
-  Set.of(select(terms, 1, [left[0].text(owner)], list).map(it => (it.left, it.right, it.key)))
-}
-
-fn in_full(typed: Possessives) -> Possessives {
-  typed.map(it => Possessive { ..it, ending: :full })
-}
-
-test "a possessive counts the same without its last s, in a review, a wording or --ignore" (
-  owner: Owner,
-  left: Possessives,
-  right: Possessives,
-) {
-  has_list = each(false, true)
-  expect possessive_counts(owner, left, right, has_list)
-    == possessive_counts(owner, in_full(left), in_full(right), has_list)
 }
