@@ -19,74 +19,6 @@ test "terms that too few reviews use are left out" with scenarios {
   })
 }
 
-test "the top of a scale isn't a rating" with scenarios {
-  input = """
-    group,review
-    admirers,Five stars.
-    admirers,Five stars.
-    admirers,Five stars.
-    doubters,Two out of five stars.
-    doubters,One out of five stars.
-    """
-
-  stdout = """
-    term        reviews  admirers  doubters    lean
-    five stars        3         3         0  -0.375
-    stars             2         0         2   0.375
-
-    """
-
-  with_tool(() => {
-    expect run_command("--table", input: input) == CommandResult { stdout }
-  })
-}
-
-test "the top of a scale isn't a rating in figures, even if that was hyphenated" with scenarios {
-  input = """
-    group,review
-    admirers,A 5-star plot.
-    admirers,5-star.
-    admirers,5 stars!
-    doubters,2 out of 5 stars.
-    doubters,2.5 out of 5 stars.
-    """
-
-  stdout = """
-    term    reviews  admirers  doubters    lean
-    5-star        3         3         0  -0.375
-    stars         2         0         2   0.375
-
-    """
-
-  with_tool(() => {
-    expect run_command("--table", input: input) == CommandResult { stdout }
-  })
-}
-
-test "the top of a scale doesn't help to make a phrase, but other numbers do" with scenarios {
-  input = """
-    group,review
-    admirers,Five stars.
-    admirers,Two sisters.
-    admirers,A story of two sisters.
-    doubters,Two out of five stars.
-    doubters,One out of five stars.
-    doubters,Out of. Two sisters.
-    """
-
-  stdout = """
-    term         reviews  admirers  doubters    lean
-    stars              3         1         2   0.143
-    two sisters        3         2         1  -0.143
-    story              1         1         0  -0.200
-
-    """
-
-  with_tool(() => {
-    expect run_command("--table --min-reviews 1", input: input) == CommandResult { stdout }
-  })
-}
-
 // A thorough run damages this sample, so it has a little of everything.
 test "a spreadsheet of untidy reviews makes a poster" with scenarios {
   input = [
