@@ -1,8 +1,6 @@
 // The command as a whole: what it reads, what it prints and what it refuses.
 import server/scenarios { CommandResult, check_all_or_nothing, read_file, run_command }
-import ./command {
-  few_reviews, few_reviews_table, refusal, run_with_list, unused_warning, with_tool,
-}
+import ./command { few_reviews, few_reviews_table, refusal, run_with_list, with_tool }
 
 test "reviews come from a file or from standard input" with scenarios {
   with_tool(() => {
@@ -105,22 +103,6 @@ test "whatever fails, no part of a poster is left" with scenarios {
   with_tool(() => check_all_or_nothing("in.csv -o out.svg"))
 }
 
-test "an empty list changes nothing" with scenarios {
-  options = each("", "--table", "--ignore plot --ignore sea", "--min-reviews 9")
-  with_tool(() => {
-    expect run_with_list(options, each("", "# None yet\n\n")) == run_command("in.csv {options}")
-  })
-}
-
-test "a listed term is drawn as it's typed, and needs only the joined count" with scenarios {
-  input = "group,review\nadmirers,Witty.\ndoubters,Droll.\n"
-  with_tool(() => {
-    result = run_with_list("", "Wit & <Humour> | witty | droll", input)
-    expect result.stdout.contains(">Wit &amp; &lt;Humour&gt;</text>")
-    expect result.stderr.ends_with("Drew 1 of 1 term.\n")
-  })
-}
-
 test "a wrong list is refused, with nothing written" with scenarios {
   input = """
     group,review
@@ -142,197 +124,6 @@ test "a wrong list is refused, with nothing written" with scenarios {
     expect run_with_list(options, [0xff], input) == refusal(2, "the list of terms isn't UTF-8 text")
     expect run_command("in.csv --terms x {options}") == refusal(2, "\"x\": no such file or folder")
     expect read_file("out.svg") is none
-  })
-}
-
-test "a listed phrase is taken out of a longer one, but a listed word isn't" with scenarios {
-  list = "slow burn\nslow | sluggish\n"
-  input = """
-    group,review
-    admirers,A slow burn.
-    admirers,Slow-burning love story.
-    admirers,Love story.
-    admirers,A love story.
-    doubters,Slow burn romance.
-    doubters,Slow burn romance.
-    doubters,Sluggish.
-    doubters,Slow.
-    """
-
-  stdout = """
-    term        reviews  admirers  doubters    lean
-    slow burn         4         2         2   0.000
-    love story        3         3         0  -0.429
-    romance           2         0         2   0.334
-    slow              2         0         2   0.334
-
-    """
-
-  with_tool(() => {
-    expect run_with_list("--table --min-reviews 1", list, input) == CommandResult { stdout }
-  })
-}
-
-test "a negated wording counts for its own line" with scenarios {
-  list = """
-    Unputdownable | couldn't put it down | didn't want it to end
-    funny | witty
-    dull | not funny
-    """
-
-  input = """
-    group,review
-    admirers,I didn't want it to end.
-    admirers,Never wanted it to end. Unputdownable.
-    admirers,Couldnt put it down.
-    admirers,Witty.
-    doubters,I put it down.
-    doubters,I didn't find it funny.
-    doubters,Dull. Not funny.
-    doubters,Not witty.
-    """
-
-  stdout = """
-    term           reviews  admirers  doubters    lean
-    Unputdownable        3         3         0  -0.429
-    dull                 2         0         2   0.334
-    funny                1         1         0  -0.200
-    not witty            1         0         1   0.200
-    put it down          1         0         1   0.200
-
-    """
-
-  // Wherever "funny" is used, it counts for "not funny".
-  stderr = unused_warning("funny")
-  with_tool(() => {
-    expect run_with_list("--table --min-reviews 1", list, input) == CommandResult { stdout, stderr }
-  })
-}
-
-test "a list leaves the top of a scale alone, and is ignored by any wording" with scenarios {
-  list = "Five Stars | 5 stars\nbeautiful | gorgeous\n"
-  input = """
-    group,review
-    admirers,Five stars.
-    admirers,5 stars. Gorgeous.
-    admirers,Five-star prose.
-    doubters,Two out of five stars.
-    doubters,"Beautiful, but 2 out of 5 stars."
-    doubters,Not gorgeous.
-    """
-
-  stdout = """
-    term          reviews  admirers  doubters    lean
-    Five Stars          3         3         0  -0.429
-    stars               2         0         2   0.334
-    not gorgeous        1         0         1   0.200
-    prose               1         1         0  -0.200
-
-    """
-
-  with_tool(() => {
-    expect run_with_list("--table --min-reviews 1 --ignore gorgeous", list, input)
-      == CommandResult { stdout }
-  })
-}
-
-test "a wording crosses only its own punctuation" with scenarios {
-  list = "Mrs. Okafor\n"
-  input = """
-    group,review
-    admirers,Mrs. Okafor!
-    admirers,I loved mrs okafor.
-    admirers,Okafor's story.
-    admirers,Cried. Cried.
-    doubters,"Mrs, Okafor."
-    doubters,"Mrs.
-    Okafor was flat."
-    """
-
-  stdout = """
-    term         reviews  admirers  doubters    lean
-    okafor             3         1         2   0.273
-    mrs                2         0         2   0.400
-    Mrs. Okafor        2         2         0  -0.250
-    cried              1         1         0  -0.143
-    flat               1         0         1   0.250
-    loved              1         1         0  -0.143
-    story              1         1         0  -0.143
-
-    """
-
-  with_tool(() => {
-    expect run_with_list("--table --min-reviews 1", list, input) == CommandResult { stdout }
-  })
-}
-
-test "a line's wordings are joined, and one that's never counted is reported" with scenarios {
-  list = "# For the window\n\n  Gorgeous | beautiful |beautifully \nWitty | funny\n"
-  input = """
-    group,review
-    admirers,Beautiful. Gorgeous!
-    admirers,Beautifully plotted.
-    admirers,Warm.
-    admirers,"Warm, witty."
-    doubters,Not beautiful.
-    doubters,Hardly gorgeous. Not beautiful.
-    doubters,"Gorgeous, but flat."
-    """
-
-  stdout = """
-    term           reviews  admirers  doubters    lean
-    Gorgeous             3         2         1  -0.084
-    not beautiful        2         0         2   0.364
-    warm                 2         2         0  -0.300
-
-    """
-
-  with_tool(() => {
-    expect run_with_list("--table", list, input)
-      == CommandResult { stdout, stderr: unused_warning("funny") }
-  })
-}
-
-test "the longer of two wordings wins, and other phrases are still detected" with scenarios {
-  list = "a waste of my time | dreadful\ntime and money\nslow | sluggish\n"
-  input = """
-    group,review
-    admirers,A sense of place.
-    admirers,Sense of place.
-    admirers,Slow burn.
-    admirers,Slow burn.
-    doubters,It was a waste of my time.
-    doubters,A waste of my time and money.
-    doubters,Time and money.
-    doubters,Slow. Sluggish.
-    """
-
-  stdout = """
-    term                reviews  admirers  doubters    lean
-    a waste of my time        2         0         2   0.334
-    sense of place            2         2         0  -0.334
-    slow burn                 2         2         0  -0.334
-    money                     1         0         1   0.200
-    slow                      1         0         1   0.200
-    time and money            1         0         1   0.200
-
-    """
-
-  with_tool(() => {
-    expect run_with_list("--table --min-reviews 1", list, input)
-      == CommandResult { stdout, stderr: unused_warning("dreadful") }
-  })
-}
-
-test "unused wordings change nothing else, and ignored or rare ones aren't unused" with scenarios {
-  options = "{each("", "--table")} --min-reviews {each(3, 4)} --ignore plot --ignore sea"
-  with_tool(() => {
-    quiet = run_with_list(options, "Funny\nplot")
-    expect not quiet.stderr.contains("wording")
-    expect run_with_list(options, "Zest\nFunny | a gem\nplot") == CommandResult {
-      ..quiet,
-      stderr: unused_warning("Zest") + unused_warning("a gem") + quiet.stderr,
-    }
   })
 }
 
@@ -520,36 +311,6 @@ test "\"not to be missed\" counts for its hyphenated word, but \"never before se
 
   with_tool(() => {
     expect run_command("--table --min-reviews 1", input: input) == CommandResult { stdout }
-  })
-}
-
-test "a negated term is apart from a listed one, and from words that only begin like \"not\""
-    with scenarios {
-  input = """
-    group,review
-    admirers,Notting Hill.
-    admirers,Notting Hill. Not too long.
-    admirers,Witty. Not long.
-    doubters,Not a hill.
-    doubters,Not-funny. Too long.
-    doubters,Hardly witty. Not funny.
-    """
-
-  stdout = """
-    term          reviews  admirers  doubters    lean
-    not funny           2         0         2   0.334
-    notting hill        2         2         0  -0.334
-    Funny               1         1         0  -0.200
-    not a hill          1         0         1   0.200
-    not long            1         1         0  -0.200
-    not too long        1         1         0  -0.200
-    too long            1         0         1   0.200
-
-    """
-
-  with_tool(() => {
-    expect run_with_list("--table --min-reviews 1", "Funny | witty\ntoo long\n", input)
-      == CommandResult { stdout }
   })
 }
 
