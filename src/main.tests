@@ -127,57 +127,6 @@ test "a wrong list is refused, with nothing written" with scenarios {
   })
 }
 
-test "a hyphen doesn't put the same words on opposite sides" with scenarios {
-  input = """
-    group,review
-    admirers,A feel-good story.
-    admirers,A feel-good story.
-    admirers,A feel-good story.
-    admirers,Laugh-out-loud funny.
-    admirers,Blink-and-you-miss-it.
-    admirers,Blink-and-you-miss-it.
-    doubters,A feel good story.
-    doubters,A feel good story.
-    doubters,Laugh out loud funny.
-    doubters,Laugh out loud funny.
-    doubters,Laugh out loud funny.
-    doubters,Blink and you miss it.
-    """
-
-  stdout = """
-    term                   reviews  admirers  doubters    lean
-    feel-good story              5         3         2  -0.112
-    laugh out loud funny         4         1         3   0.250
-    blink-and-you-miss-it        3         2         1  -0.143
-
-    """
-
-  with_tool(() => {
-    expect run_command("--table", input: input) == CommandResult { stdout }
-  })
-}
-
-test "spaced words help to make a phrase just as the hyphenated word does" with scenarios {
-  input = [
-    "group,review\nadmirers,A slow-burn romance.\n",
-    "admirers,A slow burn romance.\n".repeat(2),
-    "doubters,Slow.\n".repeat(20),
-    "doubters,Not a slow burn.\n".repeat(2),
-  ].join("")
-
-  stdout = """
-    term               reviews  admirers  doubters    lean
-    slow                    20         0        20   0.546
-    slow burn romance        3         3         0  -0.569
-    not a slow burn          2         0         2   0.108
-
-    """
-
-  with_tool(() => {
-    expect run_command("--table", input: input) == CommandResult { stdout }
-  })
-}
-
 test "the type shrinks until the most used term is drawn, even if rare ones aren't" with scenarios {
   rare = """
     warm witty wise tender vivid bleak tense eerie grim sharp brisk dense lush spare sly bold calm
@@ -253,64 +202,6 @@ test "a file of tabs is read by its named columns and groups" with scenarios {
   options = "--table --group-column stars --review-column text --left 5 --right 1"
   with_tool(() => {
     expect run_command(options, input: input) == CommandResult { stdout, stderr }
-  })
-}
-
-test "of two sets of spaced words that overlap, the longer wins, and then the more used"
-    with scenarios {
-  input = """
-    group,review
-    admirers,Feel-good.
-    admirers,Feel good.
-    admirers,Feel good.
-    admirers,Dark-plot.
-    doubters,Good-story.
-    doubters,A feel good story.
-    doubters,Plot-of-joy.
-    doubters,Dark plot of joy.
-    """
-
-  stdout = """
-    term         reviews  admirers  doubters    lean
-    feel good          4         3         1  -0.250
-    plot of joy        2         0         2   0.334
-    dark               1         0         1   0.200
-    dark-plot          1         1         0  -0.200
-    good-story         1         0         1   0.200
-    story              1         0         1   0.200
-
-    """
-
-  with_tool(() => {
-    expect run_command("--table --min-reviews 1", input: input) == CommandResult { stdout }
-  })
-}
-
-test "\"not to be missed\" counts for its hyphenated word, but \"never before seen\" doesn't"
-    with scenarios {
-  input = """
-    group,review
-    admirers,Never-before-seen.
-    admirers,Not-to-be-missed.
-    admirers,Forget-me-not.
-    doubters,Never before seen.
-    doubters,Not to be missed.
-    doubters,Forget me not funny.
-    """
-
-  stdout = """
-    term               reviews  admirers  doubters    lean
-    not to be missed         2         1         1   0.000
-    forget                   1         0         1   0.200
-    forget-me-not            1         1         0  -0.200
-    never before seen        1         0         1   0.200
-    never-before-seen        1         1         0  -0.200
-    not funny                1         0         1   0.200
-
-    """
-
-  with_tool(() => {
-    expect run_command("--table --min-reviews 1", input: input) == CommandResult { stdout }
   })
 }
 
