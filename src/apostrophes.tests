@@ -71,7 +71,7 @@ test "each negation may lack its apostrophe, in any case of letters" with scenar
   })
 }
 
-test "an ignored negation may lack its apostrophe too" with scenarios {
+test "a negation that's given to --ignore may lack its apostrophe" with scenarios {
   input = """
     group,review
     admirers,Funny.
@@ -168,13 +168,13 @@ test "a word with no apostrophe counts as the correct spelling when the wording 
     == "wasn't funny 2:3"
 }
 
-test "a longer or hyphenated word gains no apostrophe" {
+test "a negation that's part of a longer or hyphenated word gains no apostrophe" {
   bare = each(contractions.words().list()).replace("'", "")
   word = each("*s", "*ed", "s*", "*'s", "*-stop", "so-*").replace("*", bare)
   expect Set.of(count(["{word} funny"], ["."]).map(term => term.label)) == Set.of([word, "funny"])
 }
 
-test "nor does any other word" {
+test "a word that isn't one of the listed negations gains no apostrophe" {
   word = each("want", "went", "pant", "font", "mightnt", "darent", "cánt", "im", "thats")
   expect words.split(word).map(it => it.spelling) == [word]
 }
@@ -206,7 +206,7 @@ test "a possessive that ends in an apostrophe matches a wording" with scenarios 
   })
 }
 
-test "its apostrophe is shown inside a term, but not at the end" with scenarios {
+test "a possessive's apostrophe is shown inside a term, but not at the end" with scenarios {
   input = """
     group,review
     admirers,The sisters' secret.

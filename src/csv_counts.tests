@@ -54,7 +54,7 @@ test "the CSV quotes terms and groups, and has a first wording as it's typed" wi
 
 const drew_may = CommandResult { stderr: "Drew 6 of 6 terms.\n" }
 
-test "the CSV is saved beside the same poster, under its name" with scenarios {
+test "the CSV is saved under the poster's name, and the poster is as without it" with scenarios {
   (out, beside) = each(
     ("window/may.v2.svg", "window/may.v2.csv"),
     ("poster", "poster.csv"),
@@ -105,7 +105,7 @@ test "a poster with --csv needs an --out that doesn't end in .csv" with scenario
   })
 }
 
-test "with no terms to draw, neither file is written" with scenarios {
+test "with no terms to draw, neither the poster nor its CSV is written" with scenarios {
   with_tool(() => {
     expect run_command("reviews.csv -o may.svg --csv --min-reviews 4")
       == refusal(1, "there are no terms to draw with --min-reviews 4")
@@ -158,7 +158,8 @@ test "a poster or a CSV that can't be saved is reported" with scenarios {
   })
 }
 
-test "whatever fails, each file is whole, and success means that both were saved" with scenarios {
+test "whatever fails, the poster and its CSV are whole, and success means that both were saved"
+    with scenarios {
   with_tool(() => {
     poster = run_command("reviews.csv").stdout
     expect run_command("-o may.svg --csv", input: few_reviews).exit_code == 0

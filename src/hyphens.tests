@@ -95,8 +95,7 @@ test "of two compounds that overlap, the longer wins, and then the earlier of tw
     == "dark plot 1:1, plot-twist 1:0, twist 0:1"
 }
 
-test "of two sets of spaced words that overlap, the longer wins, and then the more used"
-    with scenarios {
+test "of two compounds that overlap, the longer wins, and then the more used" with scenarios {
   input = """
     group,review
     admirers,Feel-good.
@@ -134,7 +133,7 @@ test "a compound whose first word a negation passes stays whole, even in a longe
     == "feel-good story 2:0, not a feel good story 0:1"
 }
 
-test "it still wins an overlap there" {
+test "a compound whose first word a negation passes still wins an overlap" {
   expect counted(["Too-dark-plot", "Plot-twist"], ["Never too dark plot twist"])
     == "never too dark plot 0:1, plot-twist 1:0, too-dark-plot 1:0, twist 0:1"
 }

@@ -129,7 +129,7 @@ test "an --ignore matches a term or is reported, never both" (list: [Ignored]) w
   })
 }
 
-test "a word that's only used in a phrase matches no term" with scenarios {
+test "an --ignore of a word that's only used in a phrase matches no term" with scenarios {
   input = "group,review\nadmirers,Salt lantern\ndoubters,Salt lantern\n"
   with_tool(() => {
     expect run_command("--table --ignore lantern", input: input).stderr == ignore_warning("lantern")

@@ -1,5 +1,5 @@
-// Compares the counts with a slow, plain model of NOTES.md's rules for phrases, negations and the
-// list of terms. The model shares no code with the program.
+// Compares the counts with a slow, plain model of the rules in README.md and NOTES.md for phrases,
+// negations, hyphens and the list of terms. The model shares no code with the program.
 import random
 import ./counting { list_of }
 import ./term_list
@@ -221,7 +221,9 @@ test "the counts are those of a plain model" (seed: u64) {
   for offset in 0..8 { expect_model_counts(draw_drafts(seed +% u64(offset), [])) }
 }
 
-test "so they are when some reviews have \"out of\" before a number" (seed: u64) {
+test "the counts are those of a plain model when reviews have \"out of\" before a number" (
+  seed: u64,
+) {
   for offset in 0..8 {
     expect_model_counts(draw_drafts(seed +% u64(offset), [Token.out, Token.of, Token.five]))
   }
@@ -248,8 +250,8 @@ fn is_wrong(line: Line, earlier: [Line]) -> Bool {
   })
 }
 
-// A wording quotes a review, and may gain a negation or a comma. terms.tests has the odd wordings
-// whose commas are at their ends, together, or between a negation and what it reaches.
+// A wording quotes a review, and may gain a negation or a comma. wordings.tests has the odd
+// wordings whose commas are at their ends, together, or between a negation and what it reaches.
 fn draw_wording(edit rng: random.Rng, drafts: [Draft]) -> List<Token> {
   clause = drafts[rng.below(drafts.size)][0]
   var wording: List<Token> = if rng.below(5) == 0 { [Token.never] } else { [] }
@@ -310,7 +312,7 @@ test "reordering the list's lines changes no term" (seed: u64) {
 // A review of one clause. Each word is its parts, so one of several tokens is hyphenated.
 type Typed = List<List<Token>>
 
-// Ratings, and negations inside a hyphenated word, are exceptions that terms.tests has. A review
+// Ratings, and negations inside a hyphenated word, are exceptions that other tests have. A review
 // has one negation at most, so that `typed_counts` can add up the counts of negated terms.
 fn draw_typed(seed: u64) -> List<Typed> {
   var rng = random.new(seed)

@@ -167,7 +167,7 @@ test "a negation crosses any kind of space" {
 
 // What stops it.
 
-test "a negation doesn't reach past other words" with scenarios {
+test "a negation doesn't reach past \"only\", \"been\" or half of \"find it\"" with scenarios {
   input = """
     group,review
     admirers,Not only funny.
@@ -194,11 +194,11 @@ test "a negation doesn't reach past other words" with scenarios {
   })
 }
 
-test "a negation stops at punctuation and at other words" {
+test "a negation stops at punctuation and at a word that it doesn't pass" {
   expect counted([each("No, funny", "Not only funny", "Funny it is not")], ["."]) == "funny 1:0"
 }
 
-test "anything else stops a negation" (denial: Denial, rest: [Passed]) {
+test "any word or mark that a negation doesn't pass stops it" (denial: Denial, rest: [Passed]) {
   stop = each("find", "found", "it", "this", "them", "find it's", "find, it", "only", ",", "\n")
   after = rest.map(word => word.text).join(" ")
   expect counted(["{denial.text()} {stop} {after} funny"], ["."]) == "funny 1:0"

@@ -161,7 +161,7 @@ test "a number after anything but \"out of\" may begin a phrase" {
   expect terms.any(term => (term.label, term.left, term.right) == ("{number}-star", 1, 1))
 }
 
-test "any other word after \"out of\" may begin a phrase" {
+test "a word that isn't a number may begin a phrase, even after \"out of\"" {
   phrase = each("eleven stars", "5th gear", "too long", "five-star hotels", "4-5 stars")
   terms = count([phrase.replace(" ", "-")], ["Out of {phrase}"])
   expect terms.map(term => (term.left, term.right)) == [(1, 1)]

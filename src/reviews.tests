@@ -9,13 +9,13 @@ test "the groups take their sides in alphabetical order" {
   }
 }
 
-test "naming one side settles the other" {
+test "naming the group for one side settles the other side" {
   selection = each(Selection { left: "FANS" }, Selection { right: "critics" })
   groups = parse(two_groups, selection)
   expect (groups.left.name, groups.right.name) == ("fans", "critics")
 }
 
-test "naming both sides skips the other rows" {
+test "naming both groups skips the rows of any other" {
   groups = parse(three_groups, Selection { left: "fans", right: "unsure" })
   expect (groups.left.reviews, groups.right.reviews, groups.skipped) == (["Lovely"], ["Hmm"], 2)
 }
@@ -90,7 +90,7 @@ test "a first row that settles the separator is found past a byte order mark and
   expect parse(text, Selection {}).right == Group { name: "fans", reviews: ["Warm, wise"] }
 }
 
-test "if no separator gives both columns, or several do, the rows decide" {
+test "the separator is guessed from the rows if none gives both columns, or several do" {
   expect parse("group;text\nfans;Warm\n", Selection {}) fails Problem.no_column("review")
   text = "group;review;,group,review\nfans;Warm;\ncritics;Dull;\n"
   expect parse(text, Selection {}).right == Group { name: "fans", reviews: ["Warm"] }

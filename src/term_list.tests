@@ -4,13 +4,13 @@ fn refusal(text: Str) -> Text {
   ""
 }
 
-test "blank lines, comments and spaces are skipped" {
+test "a list's blank lines, comments and spaces are skipped" {
   expect parse(each("", "\u{feff}", " \t\n\u{a0}\n", "\u{feff}# not | | it\n  # nor this"))
     == TermList()
   expect parse("\u{a0} Warm\t|  kind \r\n") == parse("Warm|kind")
 }
 
-test "every line is counted, however it ends" {
+test "a refused list's line number counts every line, however it ends" {
   end = each("\n", "\r\n", "\r", "\u{2028}")
   expect refusal(["warm", "", "# Slow ones", " ", "dull |", "|"].join(end))
     == "line 5: a wording is empty"
@@ -65,7 +65,7 @@ test "a line can't have a wording and its negation" {
   expect refusal("{plain}\n{negated}") == ""
 }
 
-test "a line may have the negation of other words" {
+test "a list's line may have a negation of words that aren't on it" {
   expect refusal("dull | not funny\nslow burn | not slow\nin love | not love") == ""
 }
 

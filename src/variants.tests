@@ -92,7 +92,7 @@ test "all the forms of a regular verb share a key, however it starts" {
   expect Set.of(forms.words().map(form => key("{start}{form}"))).size == 1
 }
 
-test "so do the forms of one with three letters" {
+test "all the forms of a regular verb of three letters share a key" {
   verb = "{each("a", "o", "e")}{each("c", "g", "w", "x", "y")}"
   expect Set.of(["e", "es", "ed", "ing"].map(ending => key("{verb}{ending}"))).size == 1
 }

@@ -76,25 +76,25 @@ test "a wording of several words is kept whole, at any length, even in one revie
   expect listed(wording, ["Wow {wording} again"], ["."]) == "{wording} 1:0, wow 1:0"
 }
 
-test "it matches whole words and their variants, hyphenated or not" {
+test "a wording matches whole words and their variants, hyphenated or not" {
   wording = each("slow burn", "slow-burn")
   expect listed(wording, ["Slow-burning", "SLOW burns"], ["Slow burner", "Slow-burn-out"])
     == "{wording} 2:0, burner 0:1, slow 0:1, slow-burn-out 0:1"
 }
 
-test "it beats a detected phrase, and the words left over count as usual" {
+test "a wording beats a detected phrase, and the words left over count as usual" {
   review = each("Slow burn love story", "Slow-burn love story")
   expect listed("slow burn", [review, review], [review]) == "love story 2:1, slow burn 2:1"
   expect listed("burn love", ["Slow burn love story"], ["Slow burn love story"])
     == "burn love 1:1, slow 1:1, story 1:1"
 }
 
-test "it beats a compound that's typed with spaces, and another may have the words left over" {
+test "a wording beats a spaced compound, and another compound may have the words left over" {
   expect listed("so dark", ["Dark-plot", "Dark-plot", "Plot-twist"], ["So dark plot twist"])
     == "dark-plot 2:0, plot twist 1:1, so dark 0:1"
 }
 
-test "its words still help to make a detected phrase elsewhere" {
+test "a wording's words still help to make a detected phrase elsewhere" {
   expect listed("dark love", ["Dark love story"], ["Love story"])
     == "dark love 1:0, love story 0:1, story 1:0"
 }
@@ -359,7 +359,7 @@ test "a wording crosses its own punctuation, which a review may leave out" {
   expect listed("Mrs. Okafor", [review], ["."]) == "Mrs. Okafor 1:0"
 }
 
-test "it crosses no other punctuation, and no line break" {
+test "a wording crosses no line break, and no punctuation that it lacks" {
   between = each(", ", "... ", ".) ", "\n", ".\n", ".\r", ". \u{2028}")
   expect listed("Mrs. Okafor", ["Mrs{between}Okafor"], ["."]) == "mrs 1:0, okafor 1:0"
   expect listed("Mrs Okafor", ["Mrs. Okafor"], ["."]) == "mrs 1:0, okafor 1:0"
