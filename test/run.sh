@@ -2,48 +2,50 @@
 # Tests the output and exit codes of the built program, $PROGRAM. It runs in an empty folder.
 set -eu
 
+# Takes an exit code, some text and a command. Checks that the command exits with that code, and has
+# that text on standard error.
+expect_failure() {
+  expected=$1 message=$2
+  shift 2
+  code=0
+  "$@" 2> err || code=$?
+  if [ "$code" != "$expected" ] || ! grep -qF -- "$message" err; then
+    echo "$*: expected exit code $expected and \"$message\", but got $code and: $(cat err)" >&2
+    exit 1
+  fi
+}
+
+may_be_original='remove the file or choose another name'
+
 printf 'group,review\nfans,Warm.\nfans,So warm.\ncritics,Dull.\ncritics,Very dull.\n' > in.csv
 "$PROGRAM" in.csv > out
 grep -q 'fans' out
 
-code=0
-"$PROGRAM" missing.csv 2> err || code=$?
-test "$code" = 2
-grep -q 'no such file or folder' err
+expect_failure 2 'no such file or folder' "$PROGRAM" missing.csv
 
 # The reviews aren't overwritten through a link, or when they come by standard input.
 cp in.csv kept.csv
 ln -s in.csv link.svg
 for arguments in 'in.csv -o link.svg' '-o in.csv'; do
-  code=0
-  "$PROGRAM" $arguments < in.csv 2> err || code=$?
-  test "$code" = 2
-  grep -q 'is the file of reviews' err
+  expect_failure 2 'is the file of reviews' "$PROGRAM" $arguments < in.csv
   cmp in.csv kept.csv
 done
 
 # Nor when they come through a pipe, whether it's standard input or is named as the file.
 for arguments in '-o in.csv' '-o link.svg' '/dev/stdin -o in.csv'; do
-  code=0
-  cat in.csv | "$PROGRAM" $arguments 2> err || code=$?
-  test "$code" = 2
-  grep -q 'remove the file or choose another name' err
+  cat in.csv | expect_failure 2 "$may_be_original" "$PROGRAM" $arguments
   cmp in.csv kept.csv
 done
 
 # Nor when the pipe converts them on the way.
 gzip < in.csv > in.gz
-code=0
-gunzip < in.gz | "$PROGRAM" -o in.gz 2> err || code=$?
-test "$code" = 2
+gunzip < in.gz | expect_failure 2 "$may_be_original" "$PROGRAM" -o in.gz
 gunzip < in.gz | cmp - kept.csv
 
 # Nor when they come by a here-string that's so large that bash puts it in a temporary file.
 { cat in.csv; yes 'fans,Warm and funny.' | head -n 6000; } > may.csv
 cp may.csv may.kept
-code=0
-bash -c '"$PROGRAM" -o may.svg --csv <<< "$(cat may.csv)"' 2> err || code=$?
-test "$code" = 2
+expect_failure 2 "$may_be_original" bash -c '"$PROGRAM" -o may.svg --csv <<< "$(cat may.csv)"'
 test ! -e may.svg
 cmp may.csv may.kept
 
@@ -52,22 +54,16 @@ echo 'Warm | kind' > terms.txt
 ln -s terms.txt soft.svg
 ln terms.txt hard.svg
 for out in terms.txt soft.svg hard.svg; do
-  code=0
-  "$PROGRAM" in.csv --terms terms.txt -o $out 2> err || code=$?
-  test "$code" = 2
-  grep -q 'is the list of terms' err
+  expect_failure 2 'is the list of terms' "$PROGRAM" in.csv --terms terms.txt -o $out
   grep -qx 'Warm | kind' $out
 done
 
 # The list may come through a pipe, and its file isn't replaced then either. A folder isn't a list.
-code=0
-cat terms.txt | "$PROGRAM" in.csv --terms /dev/stdin --table -o terms.txt 2> err || code=$?
-test "$code" = 2
+cat terms.txt |
+  expect_failure 2 "$may_be_original" "$PROGRAM" in.csv --terms /dev/stdin --table -o terms.txt
 grep -qx 'Warm | kind' terms.txt
 cat terms.txt | "$PROGRAM" in.csv --terms /dev/stdin --table 2> err | grep -q '^Warm '
-code=0
-"$PROGRAM" in.csv --terms . 2> err || code=$?
-test "$code" = 2
+expect_failure 2 "it's a folder" "$PROGRAM" in.csv --terms .
 
 # An output that's a pipe isn't read, since that would wait forever.
 cat in.csv | "$PROGRAM" -o /dev/stdout | cmp - out
@@ -96,10 +92,7 @@ cmp counts window/may.v2.csv
 ln -s in.csv to-reviews.csv
 ln -s terms.txt to-list.csv
 for arguments in 'in.csv -o to-reviews.svg' '-o in.svg' '--terms terms.txt -o to-list.svg'; do
-  code=0
-  "$PROGRAM" $arguments --csv < in.csv 2> err || code=$?
-  test "$code" = 2
-  grep -q 'beside --out is the' err
+  expect_failure 2 'beside --out is the' "$PROGRAM" $arguments --csv < in.csv
   test ! -e "${arguments##* }"
   cmp in.csv kept.csv
   grep -qx 'Warm | kind' terms.txt
@@ -109,10 +102,7 @@ done
 ln -s a.svg a.csv
 ln -s b.csv b.svg
 for name in a.svg b.svg a.svg b.svg; do
-  code=0
-  "$PROGRAM" in.csv -o $name --csv 2> err || code=$?
-  test "$code" = 3
-  grep -q 'is the poster itself' err
+  expect_failure 3 'is the poster itself' "$PROGRAM" in.csv -o $name --csv
   cmp out $name
 done
 
