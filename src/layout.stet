@@ -209,8 +209,6 @@ fn every_step(largest: TypeScale) -> List<TypeScale> {
 
   claim every top_size in smallest_top_size..=largest.top_size {
     result.has(TypeScale { ..largest, top_size })
-  } by {
-    prove result[largest.top_size - top_size] == TypeScale { ..largest, top_size }
   }
 
   List.filled_by(max(largest.top_size - smallest_top_size + 1, 0), smaller => {
